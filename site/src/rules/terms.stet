@@ -1,0 +1,85 @@
+// Turns a written word into the terms that sentences are compared by.
+import unicode
+import ./vocabulary
+
+pub type Kind = word | figure | negation | hedge
+pub data Term { text: Text, kind: Kind }
+
+// Only punctuation that's known to be harmless comes off. Signs and currency symbols stay, as does
+// a full stop at the start, which may be a decimal point.
+const opening = ascii_set("\"'([")
+const closing = ascii_set("\"')].,;:!?")
+
+// A word can have no terms, as "the" does, or several, as "isn't" and "£4m" do.
+pub fn terms_of(written: Str) -> List<Term> {
+  var terms = List<Term>()
+  for piece in plain_spelling(written).words() {
+    bare = piece.trim_start_chars(opening).trim_end_chars(closing)
+    for word in spelled_out(bare).words() {
+      if classify(word) is some(term) { terms.push(term) }
+    }
+  }
+
+  if written.has('?') { terms.push(Term { text: "?", kind: :hedge }) }
+  terms
+}
+
+// Whether a word is followed by a comma or a like pause.
+pub fn ends_clause(written: Str) -> Bool {
+  bare = plain_spelling(written).trim_end_chars(ascii_set("\"') "))
+  bare.is_empty() or bare.ends_with(",") or bare.ends_with(";") or bare.ends_with(":")
+}
+
+fn plain_spelling(written: Str) -> Text {
+  unicode.lower(written)
+    .replace("’", "'")
+    .replace("‘", "'")
+    .replace("“", "\"")
+    .replace("”", "\"")
+    .replace("—", " ")
+}
+
+fn spelled_out(word: Str) -> Text {
+  if has_digit(word) { return figure_spelled_out(word) }
+  usual = vocabulary.usual_form(word)
+  if usual.strip_suffix("n't") is some(verb) { "{verb} not" } else { usual }
+}
+
+fn figure_spelled_out(written: Str) -> Text {
+  figure = without_separators(written)
+  if figure.strip_suffix("%") is some(number) { return "{number} per cent" }
+
+  // Without a currency, "4m" could be four metres.
+  if figure.starts_with("£") or figure.starts_with("$") or figure.starts_with("€") {
+    if figure.strip_suffix("m") is some(sum) { return "{sum} million" }
+    if figure.strip_suffix("bn") is some(sum) { return "{sum} billion" }
+  }
+
+  figure
+}
+
+// Takes the commas out of "38,000", but leaves one that could be a decimal point, as in "1,5".
+fn without_separators(figure: Str) -> Text {
+  groups = figure.split_text(",")
+  are_thousands = groups[1..].all(group => group.bytes.skip(0, ascii_set("0123456789")) == 3)
+  if are_thousands { groups.join("") } else { figure }
+}
+
+fn has_digit(word: Str) -> Bool { word.bytes.any(byte => byte.is_digit()) }
+
+// Returns none for a word that carries no news.
+fn classify(word: Str) -> Term? {
+  // A figure or a negation is never passed over, or mistaken for another kind of word.
+  claim if word.bytes.any(byte => '0' <= byte <= '9') {
+    result == Term { text: word, kind: :figure }
+  }
+
+  claim if vocabulary.is_negation(word) { result == Term { text: word, kind: :negation } }
+
+  if has_digit(word) { return Term { text: word, kind: :figure } }
+  if vocabulary.is_negation(word) { return Term { text: word, kind: :negation } }
+  if vocabulary.is_filler(word) { return none }
+  if vocabulary.is_amount(word) { return Term { text: word, kind: :figure } }
+  if vocabulary.spelled_number(word) is some(n) { return Term { text: "{n}", kind: :figure } }
+  Term { text: word, kind: if vocabulary.is_hedge(word) { :hedge } else { :word } }
+}

@@ -1,0 +1,63 @@
+// The English that the matcher knows. Any word that isn't here is compared by its spelling.
+
+// These carry no news, so adding or dropping one doesn't make a sentence new.
+pub fn is_filler(word: Str) -> Bool { word is "a" | "an" | "the" | "that" | "also" | "meanwhile" }
+
+pub fn is_negation(word: Str) -> Bool {
+  word is "no" | "not" | "never" | "none" | "nobody" | "nothing" | "nowhere" | "neither" | "nor"
+    | "without" | "deny" | "denies" | "denied"
+}
+
+// These make a statement uncertain, so a sentence that drops one says more than it did.
+pub fn is_hedge(word: Str) -> Bool {
+  word is "if" | "unless" | "may" | "might" | "could" | "perhaps" | "possibly" | "allegedly"
+    | "reportedly" | "claim" | "claims" | "claimed" | "?"
+}
+
+// These are figures that have no usual spelling in digits.
+pub fn is_amount(word: Str) -> Bool {
+  word is "hundred" | "hundreds" | "thousand" | "thousands" | "million" | "millions" | "billion"
+    | "billions" | "trillion" | "dozen" | "dozens" | "half" | "quarter" | "twice" | "double"
+    | "triple" | "first" | "second" | "third" | "fourth" | "fifth" | "sixth" | "seventh" | "eighth"
+    | "ninth" | "tenth"
+}
+
+const small_numbers: List<Text> = [
+  "zero", "one", "two", "three", "four", "five", "six", "seven", "eight", "nine", "ten", "eleven",
+  "twelve", "thirteen", "fourteen", "fifteen", "sixteen", "seventeen", "eighteen", "nineteen",
+]
+
+const tens: List<Text> = [
+  "twenty", "thirty", "forty", "fifty", "sixty", "seventy", "eighty", "ninety",
+]
+
+// Reads a number from "zero" to "ninety-nine".
+pub fn spelled_number(word: Str) -> Int? {
+  if small_numbers.find(word) is some(number) { return number }
+  (first, rest) = word.cut('-')
+  round = 20 + 10 * (try tens.find(first))
+  second = rest else return round
+  units = try small_numbers.find(second)
+  if 1 <= units <= 9 { round + units } else { none }
+}
+
+// Outlets swap these words for house style. Each is mapped to one spelling, or to several words.
+pub fn usual_form(word: Str) -> Str {
+  match word {
+    "says" | "say" | "stated" => "said"
+    "shut" => "closed"
+    "around" | "roughly" | "approximately" => "about"
+    "discovered" => "found"
+    "started" => "began"
+    "purchased" => "bought"
+    "advised" => "told"
+    "households" => "homes"
+    "whilst" => "while"
+    "till" => "until"
+    "percent" => "per cent"
+    "cannot" | "can't" => "can not"
+    "won't" => "will not"
+    "shan't" => "shall not"
+    else => word
+  }
+}
