@@ -4,6 +4,7 @@ import ./vocabulary
 
 pub type Kind = word | figure | negation | hedge
 pub data Term { text: Text, kind: Kind }
+pub data Word { written: Text, terms: List<Term> }
 
 // Only punctuation that's known to be harmless comes off. Signs and currency symbols stay, as does
 // a full stop at the start, which may be a decimal point.

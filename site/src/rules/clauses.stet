@@ -1,0 +1,46 @@
+// The ways in which a desk can rearrange a sentence without changing what it says. They all work
+// on whole clauses, since moving or dropping single words can turn a sentence into its opposite.
+import ./terms { Kind, Term, Word, ends_clause }
+
+pub data Clause { terms: List<Term> }
+
+pub fn split(words: [Word]) -> List<Clause> {
+  var found = List<Clause>(), open = List<Term>()
+  for i, word in words {
+    open.extend(word.terms)
+    if (ends_clause(word.written) or i == words.size - 1) and not open.is_empty() {
+      found.push(Clause { terms: replace(edit open, []) })
+    }
+  }
+
+  found
+}
+
+// The sentence as it stands, then with its first clause moved to the end, and with its last moved
+// to the front. That makes "It closed, police said" the same as "Police said it closed".
+pub fn wordings(parts: [Clause]) -> List<Text> {
+  if parts.size < 2 { return [joined(parts)] }
+  last = parts.size - 1
+  [joined(parts), joined(parts[1..] + parts[..1]), joined(parts[last..] + parts[..last])]
+}
+
+// The wordings that are left when one clause is cut for space.
+pub fn shortenings(parts: [Clause]) -> List<Text> {
+  size = parts.sum(part => part.terms.size)
+  var found = List<Text>()
+  for i, part in parts {
+    is_aside = 2 * part.terms.size < size and part.terms.all(term => term.kind == :word)
+    if is_aside { found.append(wordings(parts[..i] + parts[i + 1..])) }
+  }
+
+  found
+}
+
+fn joined(parts: [Clause]) -> Text { parts.map(wording).join(" ") }
+
+fn wording(part: Clause) -> Text {
+  text = part.terms.map(term => term.text).join(" ")
+
+  // The comma is all that tells "No, ferries are running" from "No ferries are running".
+  if part.terms.last()?.kind == Kind.negation { "{text}," } else { text }
+}

@@ -1,0 +1,64 @@
+// A sentence, and the rule for when one repeats another.
+import ./clauses
+import ./terms { Kind, Term, Word, terms_of }
+
+pub type Sentence {
+  pub readonly text: Text,
+  pub readonly words: List<Word>,
+  pub readonly terms: List<Term>,
+  // The rest is worked out once, since each sentence is compared with hundreds of others.
+  pub readonly figures: List<Term>,
+  pub readonly negations: List<Term>,
+  wordings: List<Text>,
+  shortenings: List<Text>,
+}
+  claim @figures == of_kind(@terms, :figure)
+  claim @negations == of_kind(@terms, :negation)
+  claim not @wordings.is_empty()
+
+pub fn Sentence.new(text: Str) -> Sentence {
+  words = text.words().list().map(written => Word { written, terms: terms_of(written) })
+  all_terms = words.flat_map(word => word.terms)
+  parts = clauses.split(words)
+  Sentence {
+    text,
+    words,
+    terms: all_terms,
+    figures: of_kind(all_terms, :figure),
+    negations: of_kind(all_terms, :negation),
+    wordings: clauses.wordings(parts),
+    shortenings: clauses.shortenings(parts),
+  }
+}
+
+fn of_kind(all_terms: [Term], kind: Kind) -> List<Term> {
+  all_terms.filter(term => term.kind == kind)
+}
+
+// Whether someone who has read `seen` can skip this sentence. When in doubt, the answer is no,
+// since showing a repeat costs her seconds and hiding news defeats the page.
+pub fn Sentence.repeats(self, seen: Sentence) -> Bool {
+  // No number was changed, added, dropped or swapped with another.
+  claim if result {
+    @terms.filter(term => term.kind == :figure) == seen.terms.filter(term => term.kind == :figure)
+  }
+
+  // No negation was added or dropped.
+  claim if result {
+    @terms.filter(term => term.kind == :negation)
+      == seen.terms.filter(term => term.kind == :negation)
+  }
+
+  // She misses no word, even one that the vocabulary doesn't know to be a number or a negation.
+  claim if result {
+    every term in @terms { seen.terms.has(term) }
+  }
+
+  // An exact copy is always a repeat, so the rules can't be met by matching nothing.
+  claim if self == seen { result }
+
+  @figures == seen.figures
+    and @negations == seen.negations
+    and @terms.all(term => seen.terms.has(term))
+    and @wordings.any(wording => seen.wordings.has(wording) or seen.shortenings.has(wording))
+}
