@@ -9,6 +9,7 @@ pub type Sentence {
   // The rest is worked out once, since each sentence is compared with hundreds of others.
   pub readonly figures: List<Term>,
   pub readonly negations: List<Term>,
+  pub readonly plain_words: Set<Text>,
   wordings: List<Text>,
   shortenings: List<Text>,
 }
@@ -26,6 +27,7 @@ pub fn Sentence.new(text: Str) -> Sentence {
     terms: all_terms,
     figures: of_kind(all_terms, :figure),
     negations: of_kind(all_terms, :negation),
+    plain_words: Set.of(of_kind(all_terms, :word).map(term => term.text)),
     wordings: clauses.wordings(parts),
     shortenings: clauses.shortenings(parts),
   }

@@ -1,0 +1,82 @@
+// Judges each sentence of an article against the articles that have been read.
+import ./article { Article }
+import ./change { Change }
+import ./sentence { Sentence }
+
+// A sentence of an article that has been read.
+pub data Source { article: Text, position: Int }
+
+// Only a repeat is dimmed, and there's no way to write one without the sentence that it repeats.
+pub type Verdict = fresh | revised(Source, Change) | repeat(Source)
+
+pub fn Verdict.is_new(self) -> Bool { self is not :repeat(_) }
+
+pub fn Verdict.changes_a_fact(self) -> Bool { self is :revised(_, how) and how.is_factual }
+
+pub spec fn is_seen(sentence: Sentence, read: [Article]) -> Bool {
+  any article in read {
+    any other in article.body.sentences { sentence.repeats(other) }
+  }
+}
+
+pub spec fn new_count(article: Article, read: [Article]) -> Int {
+  article.body.sentences.count(sentence => not is_seen(sentence, read))
+}
+
+// Whether `source` leads to a sentence that she has read, and that this one repeats.
+pub spec fn is_original(source: Source, sentence: Sentence, read: [Article]) -> Bool {
+  any article in read {
+    article.id == source.article
+      and 0 <= source.position < article.body.sentences.size
+      and sentence.repeats(article.body.sentences[source.position])
+  }
+}
+
+pub fn judge(sentence: Sentence, read: [Article]) -> Verdict {
+  claim result.is_new() == not is_seen(sentence, read)
+  claim if result is :repeat(source) { is_original(source, sentence, read) }
+
+  if first_sighting(sentence, read) is some(source) { return :repeat(source) }
+  (source, how) = closest(sentence, read) else return :fresh
+  :revised(source, how)
+}
+
+fn first_sighting(sentence: Sentence, read: [Article]) -> Source? {
+  claim (result is none) == not is_seen(sentence, read)
+  claim if result is some(source) { is_original(source, sentence, read) }
+
+  for article in read {
+    if article.body.sentences.find_where(other => sentence.repeats(other)) is some(position) {
+      return Source { article: article.id, position }
+    }
+  }
+
+  none
+}
+
+// Of equally close sentences this takes the last that was filed, so that a figure is compared with
+// the most recent one that she knows.
+fn closest(sentence: Sentence, read: [Article]) -> (Source, Change)? {
+  var best: (Source, Change)? = none
+  var best_resemblance = change.least_resemblance, best_filed = ""
+  for article in read {
+    for position, other in article.body.sentences {
+      resemblance = change.resemblance(sentence, other)
+      is_later = article.filed > best_filed
+      if resemblance > best_resemblance or (resemblance == best_resemblance and is_later) {
+        best = (Source { article: article.id, position }, change.between(other, sentence))
+        best_resemblance = resemblance
+        best_filed = article.filed
+      }
+    }
+  }
+
+  best
+}
+
+// Reading more never raises any article's count of new sentences, whatever is read and in
+// whatever order.
+pub proof fn reading_never_adds_news(article: Article, before: [Article], after: [Article]) {
+  require every known in before { after.has(known) }
+  claim new_count(article, after) <= new_count(article, before)
+}

@@ -1,0 +1,19 @@
+import ./article { Article, Body }
+
+pub fn sample(id: Str, text: Str, filed: Str = "09:00", topic: Str = "Bridge") -> Article {
+  Article { id, topic, outlet: "The {id}", filed, headline: "News from {id}", body: Body(text) }
+}
+
+// Generated articles are built from these few parts, so that their sentences often nearly match.
+pub type Subject = bridge | tunnel
+pub type Count = Int where 1 <= it <= 3
+pub data Line { subject: Subject, count: Count, is_negated: Bool }
+
+pub fn Line.text(self) -> Text {
+  verb = if @is_negated { "will not open" } else { "will open" }
+  "The {@subject.name} {verb} in {@count} days."
+}
+
+pub fn generated(drafts: [List<Line>]) -> List<Article> {
+  List.filled_by(drafts.size, i => sample("{i}", drafts[i].map(line => line.text()).join(" ")))
+}
