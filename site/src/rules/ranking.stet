@@ -1,0 +1,66 @@
+// Decides which articles are listed, and in what order.
+import ./article { Article }
+import ./novelty { Verdict }
+
+// A changed figure or negation corrects something that she believes, so it counts as this many
+// ordinary new sentences.
+pub const correction_weight = 4
+
+// An article with a verdict on each of its sentences.
+pub data Entry { article: Article, verdicts: List<Verdict> }
+
+pub fn Entry.new_count(self) -> Int { @verdicts.count(verdict => verdict.is_new()) }
+
+pub fn Entry.repeat_count(self) -> Int { @verdicts.size - @new_count() }
+
+pub fn Entry.correction_count(self) -> Int { @verdicts.count(verdict => verdict.changes_a_fact()) }
+
+pub fn Entry.score(self) -> Int { @new_count() + (correction_weight - 1) * @correction_count() }
+
+pub fn assess(article: Article, read: [Article]) -> Entry {
+  claim result.article == article
+  claim result.verdicts.size == article.body.sentences.size
+  claim result.new_count() == novelty.new_count(article, read)
+  claim every i, verdict in result.verdicts {
+    if verdict is :repeat(source) { novelty.is_original(source, article.body.sentences[i], read) }
+  }
+
+  Entry { article, verdicts: article.body.sentences.map(sentence => novelty.judge(sentence, read)) }
+}
+
+pub fn is_read(article: Article, read: [Article]) -> Bool {
+  read.any(known => known.id == article.id)
+}
+
+// The unread articles: those that have something to add, best first, and those that don't.
+pub data Ranking { listed: List<Entry>, hidden: List<Entry> }
+
+pub fn rank(articles: [Article], read: [Article]) -> Ranking {
+  // One new sentence is enough to keep an article in the list.
+  claim every article in articles {
+    if not is_read(article, read) and novelty.new_count(article, read) > 0 {
+      any entry in result.listed { entry.article == article }
+    }
+  }
+
+  claim every entry in result.hidden { novelty.new_count(entry.article, read) == 0 }
+  claim every entry in result.listed {
+    not is_read(entry.article, read)
+      and entry.new_count() > 0
+      and entry.new_count() == novelty.new_count(entry.article, read)
+  }
+
+  claim every i in 1..result.listed.size {
+    result.listed[i - 1].score() >= result.listed[i].score()
+  }
+
+  var listed = List<Entry>(), hidden = List<Entry>()
+  for article in articles {
+    if is_read(article, read) { continue }
+    entry = assess(article, read)
+    if entry.new_count() > 0 { listed.push(entry) } else { hidden.push(entry) }
+  }
+
+  listed.sort_by(entry => (-entry.score(), entry.repeat_count()))
+  Ranking { listed, hidden }
+}
