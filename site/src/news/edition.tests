@@ -1,0 +1,39 @@
+import ../rules/ranking
+import ../rules/sentence { Sentence }
+
+test "thirty outlets cover the bridge, and no two articles share an id" {
+  articles = load()
+  expect Set.of(story.articles(bridge).map(article => article.outlet)).size == 30
+  expect Set.of(articles.map(article => article.id)).size == articles.size
+}
+
+// The labels say which sentences were written as one fact, so they're an answer key.
+test "the matcher finds every rewording in the shared copy, and nothing else" {
+  shared = story.shared_copy(files[each(0..files.size)])
+  for label, text in shared {
+    (fact, _) = label.cut('.')
+    for other_label, other_text in shared {
+      is_repeat = Sentence(text).repeats(Sentence(other_text))
+      if other_label == fact { expect is_repeat }
+      if other_label.cut('.').0 != fact { expect not is_repeat }
+    }
+  }
+}
+
+// Headlines aren't matched, so a figure that was only in one could be hidden with its article.
+test "every number in a headline is in its article too" {
+  for article in load() {
+    for figure in Sentence(article.headline).figures {
+      expect article.body.sentences.any(sentence => sentence.figures.has(figure))
+    }
+  }
+}
+
+test "the wire report leaves twelve outlets with nothing to add on the bridge" {
+  articles = story.articles(bridge)
+  expect ranking.rank(articles, articles[..1]).hidden.map(entry => entry.article.outlet) == [
+    "Newsflash 24", "Radio Marle", "Averil Gazette", "The Daily Tide", "Metro Averil",
+    "Channel Six", "Southside Echo", "The Courier", "Harbour FM", "County Herald", "The Bulletin",
+    "The Lookout",
+  ]
+}
