@@ -12,5 +12,7 @@ const rovers: Str = embed "rovers.txt"
 const files: List<Text> = [bridge, water, whale, recount, painting, rovers]
 
 pub fn load() -> List<Article> {
-  files.flat_map(file => story.articles(file)) catch mistake { panic("a story file has a mistake") }
+  files.flat_map(file => story.articles(file)) catch mistake {
+    panic("a story file has a mistake: {mistake}")
+  }
 }

@@ -1,5 +1,6 @@
 // Decides which articles are listed, and in what order.
 import ./article { Article }
+import ./change { Change }
 import ./novelty { Verdict }
 
 // A changed figure or negation corrects something that she believes, so it counts as this many
@@ -14,6 +15,10 @@ pub fn Entry.new_count(self) -> Int { @verdicts.count(verdict => verdict.is_new(
 pub fn Entry.repeat_count(self) -> Int { @verdicts.size - @new_count() }
 
 pub fn Entry.correction_count(self) -> Int { @verdicts.count(verdict => verdict.changes_a_fact()) }
+
+pub fn Entry.change_count(self, change: Change) -> Int {
+  @verdicts.count(verdict => verdict is :revised(_, how) and how == change)
+}
 
 pub fn Entry.score(self) -> Int { @new_count() + (correction_weight - 1) * @correction_count() }
 

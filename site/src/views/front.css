@@ -1,0 +1,7 @@
+.articles {
+  margin: 0;
+  padding: 0;
+  list-style: none;
+  outline: none;
+  counter-reset: rank;
+}

@@ -1,0 +1,20 @@
+import widgets/toasts
+
+pub view Layout(children: view()) {
+  <div class="page">
+    <header class="masthead">
+      <a class="nameplate" href="/">"Only the " <mark>"New Parts"</mark></a>
+      <p class="dateline">"Port Averil · Tuesday · every word made up"</p>
+    </header>
+    <main>children()</main>
+    <toasts.ToastList/>
+  </div>
+}
+
+pub view Missing() {
+  <title>"Not found · Only the New Parts"</title>
+  <div class="empty">
+    <h1>"That isn’t in today’s news."</h1>
+    <a href="/">"Back to the list"</a>
+  </div>
+}

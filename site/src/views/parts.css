@@ -1,0 +1,23 @@
+.byline,
+.tally {
+  font-size: 0.8rem;
+  color: var(--muted-foreground);
+}
+
+b {
+  font-weight: 600;
+  color: var(--foreground);
+}
+
+.tally {
+  display: flex;
+  flex-wrap: wrap;
+  align-items: center;
+  gap: 0.35rem 0.65rem;
+}
+
+.strip {
+  display: flex;
+  flex-wrap: wrap;
+  gap: 2px;
+}

@@ -1,0 +1,36 @@
+// Small views that several screens share.
+import ../rules/article { Article }
+import ../rules/novelty { Verdict }
+import ../rules/ranking { Entry }
+
+pub view Byline(article: Article) {
+  <p class="byline"><b>{article.outlet}</b>" · {article.filed} · {article.topic}"</p>
+}
+
+// The class that colors a sentence, and whatever stands for it.
+pub fn tone(verdict: Verdict) -> Literal {
+  if not verdict.is_new() { return "repeat" }
+  if verdict.changes_a_fact() { "changed" } else { "fresh" }
+}
+
+// A bar with a piece for each sentence, and the same in words.
+pub view Tally(entry: Entry) {
+  figures = entry.change_count(:figure)
+  negations = entry.change_count(:negation)
+
+  <p class="tally">
+    <span class="strip" aria-hidden="true">
+      for i, verdict in entry.verdicts key i { <i class="swatch {tone(verdict)}"></i> }
+    </span>
+    <span class="count">
+      <b>"{entry.new_count()} new"</b>
+      " of {entry.verdicts.size.with_noun("sentence", "sentences")}"
+    </span>
+    if figures > 0 {
+      <span class="flag">{figures.with_noun("changed figure", "changed figures")}</span>
+    }
+    if negations > 0 {
+      <span class="flag">{negations.with_noun("reversal", "reversals")}</span>
+    }
+  </p>
+}

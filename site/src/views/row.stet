@@ -1,0 +1,24 @@
+// One article in the list.
+import icons { Icon }
+import ../reader
+import ../rules/ranking { Entry }
+import ./parts { Byline, Tally }
+
+pub view Row(entry: Entry) {
+  article = entry.article
+
+  <li class="entry">
+    <div class="summary">
+      <Byline article={article}/>
+      <h2>{article.headline}</h2>
+      <Tally entry={entry}/>
+    </div>
+    <button
+      class="small"
+      aria-label="Mark read: {article.headline}"
+      on.click={reader.mark_read(article.id)}
+    >
+      <Icon name={icons.check}/>"Mark read"
+    </button>
+  </li>
+}
