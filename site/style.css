@@ -30,6 +30,11 @@ h1 {
   text-wrap: balance;
 }
 
+.copy {
+  font: 1.19rem / 1.65 var(--serif);
+  overflow-wrap: anywhere;
+}
+
 mark {
   padding: 0.08em 0.12em;
   border-radius: 0.2em;

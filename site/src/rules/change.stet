@@ -34,3 +34,13 @@ fn has_changed_figure(before: Sentence, after: Sentence) -> Bool {
   before.figures.any(figure => not after.figures.has(figure))
     and after.figures.any(figure => not before.figures.has(figure))
 }
+
+pub data Piece { text: Text, differs: Bool }
+
+// The words of a sentence, with those that the other sentence lacks picked out.
+pub fn pieces(sentence: Sentence, other: Sentence) -> List<Piece> {
+  sentence.words.map(word => Piece {
+    text: word.written,
+    differs: word.terms.any(term => not other.terms.has(term)),
+  })
+}

@@ -34,3 +34,11 @@ pub view Tally(entry: Entry) {
     }
   </p>
 }
+
+pub view Legend() {
+  <p class="legend">
+    <span><i class="swatch"></i>"New to you"</span>
+    <span><i class="swatch changed"></i>"Changed figure or reversal"</span>
+    <span><i class="swatch repeat"></i>"Seen before"</span>
+  </p>
+}

@@ -24,6 +24,15 @@ h2 {
   line-height: 1.2;
 }
 
+h2 a {
+  color: inherit;
+  text-decoration: none;
+}
+
+h2 a:hover {
+  text-decoration: underline;
+}
+
 @media (width < 40rem) {
   .entry {
     grid-template-columns: 1.6rem minmax(0, 1fr);

@@ -10,7 +10,7 @@ pub view Row(entry: Entry) {
   <li class="entry">
     <div class="summary">
       <Byline article={article}/>
-      <h2>{article.headline}</h2>
+      <h2><a href="/articles/{article.id}">{article.headline}</a></h2>
       <Tally entry={entry}/>
     </div>
     <button

@@ -1,0 +1,71 @@
+.annotated {
+  container-type: inline-size;
+}
+
+.paragraph {
+  display: grid;
+  gap: 0 2rem;
+  align-items: start;
+  margin-bottom: 1.1rem;
+}
+
+@container (width > 50rem) {
+  .paragraph {
+    grid-template-columns: minmax(0, 40rem) minmax(14rem, 21rem);
+  }
+}
+
+a.repeat {
+  color: var(--repeat-text);
+  text-decoration: underline dotted var(--repeat);
+  text-underline-offset: 0.25em;
+}
+
+a.repeat:is(:hover, :focus-visible) {
+  color: var(--foreground);
+  text-decoration-color: currentColor;
+}
+
+.changed strong,
+.factual strong {
+  color: var(--changed-text);
+}
+
+.sighting {
+  display: grid;
+  gap: 0.3rem;
+  padding: 0.25rem;
+  font: 0.95rem / 1.4 var(--serif);
+}
+
+.sighting small {
+  font: 600 0.75rem / 1.3 var(--font-sans);
+  color: var(--muted-foreground);
+}
+
+.sighting q {
+  quotes: none;
+}
+
+.note {
+  display: grid;
+  gap: 0.1rem;
+  margin-block: 0.4rem 0.6rem;
+  padding-left: 0.75rem;
+  border-left: 3px solid var(--fresh);
+  font-size: 0.8rem;
+  line-height: 1.4;
+  overflow-wrap: anywhere;
+}
+
+.note.factual {
+  border-color: var(--changed);
+}
+
+.note .before {
+  color: var(--muted-foreground);
+}
+
+.note a {
+  justify-self: start;
+}

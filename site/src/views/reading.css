@@ -1,0 +1,51 @@
+article {
+  max-width: 63rem;
+  margin-inline: auto;
+}
+
+.back,
+.state {
+  display: inline-flex;
+  align-items: center;
+  gap: 0.35rem;
+  font-size: 0.85rem;
+}
+
+.back {
+  margin-bottom: 1.25rem;
+  text-decoration: none;
+}
+
+h1 {
+  max-width: 40rem;
+  margin-block: 0.4rem 0.8rem;
+}
+
+hr {
+  margin-block: 1.25rem;
+}
+
+.plain-text {
+  max-width: 40rem;
+  margin-bottom: 1.1rem;
+}
+
+#spotlight {
+  border-radius: 0.2em;
+  outline: 2px solid var(--primary-text);
+  outline-offset: 2px;
+  background: color-mix(in srgb, var(--primary-text) 10%, transparent);
+  scroll-margin-block: 30vh;
+}
+
+footer {
+  position: sticky;
+  bottom: 0;
+  display: flex;
+  flex-wrap: wrap;
+  align-items: center;
+  gap: 0.6rem 1.5rem;
+  padding-block: 0.9rem;
+  border-top: 1px solid var(--border);
+  background: var(--paper);
+}

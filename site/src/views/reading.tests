@@ -1,0 +1,70 @@
+import test_tabs { css, open_tab }
+
+with test_tabs
+
+const wire = "Kestrel Bridge closed after 14 cracks are found"
+const update = "Bridge will stay shut into next week"
+
+test "an article is all new until another has been read" {
+  tab = open_tab("/")
+  tab.click(update)
+  expect tab.texts(css(".count")) == ["8 new of 8 sentences"]
+  expect tab.count(css(".copy mark.fresh")) == 8 and tab.count(css("a.repeat")) == 0
+}
+
+test "after the wire report, a later one shows what's new, changed and repeated" {
+  tab = open_tab("/")
+  tab.click(wire)
+  tab.click("Mark as read")
+  expect tab.address() == "/"
+  tab.click(update)
+  expect tab.texts(css(".count")) == ["5 new of 8 sentences"]
+  expect tab.texts(css(".flag")) == ["3 changed figures", "1 reversal"]
+  expect tab.texts(css(".copy mark.fresh")) == [
+    "The steel plates needed for the repair have to be rolled to order, and the mill has quoted three weeks.",
+  ]
+  expect tab.texts(css("mark.changed strong")) == ["not", "23", "90", "£11"]
+  expect tab.texts(css(".note strong")) == ["14", "40", "£4"]
+  expect tab.texts(css(".note b"))
+    == ["Reversal", "Changed figure", "Changed figure", "Changed figure"]
+  expect tab.count(css("a.repeat")) == 3
+}
+
+test "a dimmed sentence leads to the one that she saw, and Back returns" {
+  tab = open_tab("/")
+  tab.click("Mark read: {wire}")
+  tab.visit("/articles/kestrel-bridge-radio-marle")
+  dimmed = "The city’s roads authority says that engineers found fourteen cracks in the steel beams at the northern end."
+  seen = "Engineers found 14 cracks in the steel beams at the northern end, the city’s roads authority said."
+  tab.hover(dimmed)
+  test_tabs.wait(1s)
+  expect tab.texts(css(".sighting small")) == ["You read this in Coastal Wire, 05:40"]
+  expect tab.texts(css(".sighting q")) == [seen]
+  tab.click(dimmed)
+  expect tab.texts(css("h1")) == [wire]
+  expect tab.texts(css("#spotlight")) == [seen] and tab.is_focused(css("#spotlight"))
+  tab.back()
+  expect tab.texts(css(".count")) == ["0 new of 7 sentences"]
+}
+
+test "an older article's figures are shown, and are said to be older" {
+  tab = open_tab("/")
+  tab.click("Mark read: {update}")
+  tab.click(wire)
+  expect tab.texts(css(".note b"))
+    == ["Different wording", "Earlier figure", "Earlier figure", "Later reversed", "Earlier figure"]
+}
+
+test "marking an article as unread stops it from dimming others" {
+  tab = open_tab("/")
+  tab.click("Mark read: {wire}")
+  tab.visit("/articles/kestrel-bridge-coastal-wire")
+  expect tab.is_visible("You’ve read this.")
+  tab.click("Mark as unread")
+  tab.visit("/articles/kestrel-bridge-radio-marle")
+  expect tab.texts(css(".count")) == ["7 new of 7 sentences"]
+}
+
+test "an article that doesn't exist says so" {
+  expect open_tab("/articles/nope").texts(css("h1")) == ["That isn’t in today’s news."]
+}
