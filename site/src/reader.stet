@@ -3,14 +3,24 @@ import storage
 import ./news/edition
 import ./rules/history { History }
 import ./rules/ranking
+import ./rules/search { Search }
 
 pub live articles = edition.load()
 
 live saved = storage.slot("history", History {})
+live saved_search = storage.slot("search", Search {}, area: :session)
 
 pub live read = @saved.value.articles(@articles)
-pub live ranked = ranking.rank(@articles, @read)
+pub live search = @saved_search.value
+pub live found = @articles.filter(article => @search.matches(article))
+pub live ranked = ranking.rank(@found, @read)
 
 pub fn mark_read(id: Str) { @saved.change(it => it.mark_read(id)) }
 
 pub fn mark_unread(id: Str) { @saved.change(it => it.mark_unread(id)) }
+
+pub fn search_for(words: Str) { @saved_search.change(it => it.words = words) }
+
+pub fn choose_topic(topic: Text?) { @saved_search.change(it => it.topic = copy topic) }
+
+pub fn clear_search() { @saved_search.set(Search {}) }

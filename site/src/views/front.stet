@@ -2,18 +2,27 @@
 import ../reader
 import ./layout { Layout }
 import ./row { Row }
+import ./search_bar { SearchBar }
 
 pub view Front() at "/" in Layout {
   live ranked = reader.ranked
 
   <title>"Only the New Parts"</title>
-  <h1>{heading(@ranked.listed.size)}</h1>
+  <h1>{heading(reader.found.size, @ranked.listed.size)}</h1>
+  <SearchBar/>
+  if reader.found.is_empty() {
+    <div class="empty">
+      <p>"Try fewer words, or another topic."</p>
+      <button on.click={reader.clear_search()}>"Show all the news"</button>
+    </div>
+  }
   <ol class="articles" aria-label="Articles, with the most to add first" tabindex="-1">
     for entry in @ranked.listed key entry.article.id { <Row entry={entry}/> }
   </ol>
 }
 
-fn heading(listed: Int) -> Text {
+fn heading(found: Int, listed: Int) -> Text {
+  if found == 0 { return "Nothing today matches that." }
   if listed == 0 { return "You’re all caught up." }
   "{listed.with_noun("article has", "articles have")} something you haven’t seen."
 }

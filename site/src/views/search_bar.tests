@@ -1,0 +1,33 @@
+import test_tabs { css, open_tab }
+
+with test_tabs
+
+const field = "Search the day’s news"
+
+test "a topic narrows the list, and words narrow it further" {
+  tab = open_tab("/")
+  tab.click("Estuary whale")
+  expect tab.count(css(".entry")) == 12
+  tab.type(field, "sprat")
+  expect tab.texts(css(".entry h2")) == ["The whale came for the sprats"]
+  expect tab.texts(css("h1")) == ["1 article has something you haven’t seen."]
+  tab.reload()
+  expect tab.value(field) == "sprat"
+  expect tab.texts(css("[aria-pressed=true]")) == ["Estuary whale"]
+}
+
+test "a search that finds nothing offers a way out" {
+  tab = open_tab("/")
+  tab.click("Attic painting")
+  tab.type(field, "humpback")
+  expect tab.texts(css("h1")) == ["Nothing today matches that."]
+  tab.click("Show all the news")
+  expect tab.value(field) == "" and tab.count(css(".entry")) == 75
+}
+
+test "an article that's outside the search still counts as seen" {
+  tab = open_tab("/")
+  tab.click("Mark read: Kestrel Bridge closed after 14 cracks are found")
+  tab.type(field, "torch")
+  expect tab.texts(css(".count")) == ["3 new of 8 sentences"]
+}
