@@ -1,5 +1,6 @@
 // What the reader has read, and the list that follows from it.
 import storage
+import widgets/toasts
 import ./news/edition
 import ./rules/history { History }
 import ./rules/ranking
@@ -17,7 +18,26 @@ pub live ranked = ranking.rank(@found, @read)
 
 pub fn mark_read(id: Str) { @saved.change(it => it.mark_read(id)) }
 
+// Marks an article as read, says how the list shrank, and offers to take it back.
+pub action mark_read_with_undo(id: Text) {
+  restart if running
+
+  others_before = @ranked.listed.count(entry => entry.article.id != id)
+  mark_read(id)
+  notice = match others_before - @ranked.listed.size {
+    0 => "Marked as read."
+    n => "Marked as read. {n.with_noun("other article", "other articles")} had nothing to add."
+  }
+
+  if await toasts.show_with_button(notice, "Undo") { mark_unread(id) }
+}
+
 pub fn mark_unread(id: Str) { @saved.change(it => it.mark_unread(id)) }
+
+pub fn start_over() {
+  mark_read_with_undo.stop()
+  @saved.set(History {})
+}
 
 pub fn search_for(words: Str) { @saved_search.change(it => it.words = words) }
 

@@ -22,6 +22,14 @@ pub fn Entry.change_count(self, change: Change) -> Int {
 
 pub fn Entry.score(self) -> Int { @new_count() + (correction_weight - 1) * @correction_count() }
 
+// The position of the sentence to quote in the list: a correction if there is one, and otherwise
+// something that she hasn't seen in any form.
+pub fn Entry.highlight(self) -> Int? {
+  if @verdicts.find_where(verdict => verdict.changes_a_fact()) is some(i) { return i }
+  if @verdicts.find(:fresh) is some(i) { return i }
+  @verdicts.find_where(verdict => verdict.is_new())
+}
+
 pub fn assess(article: Article, read: [Article]) -> Entry {
   claim result.article == article
   claim result.verdicts.size == article.body.sentences.size

@@ -5,3 +5,21 @@
   outline: none;
   counter-reset: rank;
 }
+
+.front {
+  display: grid;
+  grid-template-columns: minmax(0, 1fr) 18.5rem;
+  align-items: start;
+  gap: 1.5rem 3rem;
+}
+
+.shelves {
+  display: grid;
+  gap: 1.1rem;
+}
+
+@media (width < 56rem) {
+  .front {
+    grid-template-columns: minmax(0, 1fr);
+  }
+}

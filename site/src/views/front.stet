@@ -3,6 +3,7 @@ import ../reader
 import ./layout { Layout }
 import ./row { Row }
 import ./search_bar { SearchBar }
+import ./shelves { HiddenShelf, ReadShelf }
 
 pub view Front() at "/" in Layout {
   live ranked = reader.ranked
@@ -10,15 +11,31 @@ pub view Front() at "/" in Layout {
   <title>"Only the New Parts"</title>
   <h1>{heading(reader.found.size, @ranked.listed.size)}</h1>
   <SearchBar/>
-  if reader.found.is_empty() {
-    <div class="empty">
-      <p>"Try fewer words, or another topic."</p>
-      <button on.click={reader.clear_search()}>"Show all the news"</button>
+  <div class="front">
+    <div>
+      if @ranked.listed.is_empty() { <NothingListed/> }
+      <ol class="articles" aria-label="Articles, with the most to add first" tabindex="-1">
+        for entry in @ranked.listed key entry.article.id { <Row entry={entry}/> }
+      </ol>
     </div>
-  }
-  <ol class="articles" aria-label="Articles, with the most to add first" tabindex="-1">
-    for entry in @ranked.listed key entry.article.id { <Row entry={entry}/> }
-  </ol>
+    <div class="shelves">
+      <HiddenShelf/>
+      <ReadShelf/>
+    </div>
+  </div>
+}
+
+view NothingListed() {
+  <div class="empty">
+    if reader.found.is_empty() {
+      <p>"Try fewer words, or another topic."</p>
+    } else {
+      <p>"Every sentence that’s left here repeats one that you’ve read."</p>
+    }
+    if not reader.search.is_everything() {
+      <button on.click={reader.clear_search()}>"Show all the news"</button>
+    }
+  </div>
 }
 
 fn heading(found: Int, listed: Int) -> Text {

@@ -1,4 +1,6 @@
+import widgets/dialog
 import widgets/toasts
+import widgets/tooltips
 
 pub view Layout(children: view()) {
   <div class="page">
@@ -8,6 +10,8 @@ pub view Layout(children: view()) {
     </header>
     <main>children()</main>
     <toasts.ToastList/>
+    <dialog.ConfirmDialog/>
+    <tooltips.Tooltips/>
   </div>
 }
 

@@ -36,7 +36,7 @@ view Unread(article: Article) {
   live entry = ranking.assess(article, reader.read)
 
   fn finish() {
-    reader.mark_read(article.id)
+    reader.mark_read_with_undo(article.id)
     router.return_to("/")
   }
 

@@ -2,7 +2,7 @@
 import icons { Icon }
 import ../reader
 import ../rules/ranking { Entry }
-import ./parts { Byline, Tally }
+import ./parts { Byline, Tally, tone }
 
 pub view Row(entry: Entry) {
   article = entry.article
@@ -11,12 +11,17 @@ pub view Row(entry: Entry) {
     <div class="summary">
       <Byline article={article}/>
       <h2><a href="/articles/{article.id}">{article.headline}</a></h2>
+      if entry.highlight() is some(i) {
+        <p class="excerpt">
+          <mark class={tone(entry.verdicts[i])}>{article.body.sentences[i].text}</mark>
+        </p>
+      }
       <Tally entry={entry}/>
     </div>
     <button
       class="small"
       aria-label="Mark read: {article.headline}"
-      on.click={reader.mark_read(article.id)}
+      on.click={reader.mark_read_with_undo(article.id)}
     >
       <Icon name={icons.check}/>"Mark read"
     </button>

@@ -1,0 +1,83 @@
+import test_tabs { css, open_tab }
+
+with test_tabs
+
+const wire = "Kestrel Bridge closed after 14 cracks are found"
+
+test "changed figures rise to the top, and each row quotes something new" {
+  tab = open_tab("/")
+  expect tab.texts(css(".entry h2"))[0] == wire
+  tab.click("Mark read: {wire}")
+  expect tab.texts(css(".entry h2"))[..3] == [
+    "Inquiry ordered as crack count reaches 31",
+    "The bridge: your bedtime briefing",
+    "Bridge will stay shut into next week",
+  ]
+  expect tab.texts(css(".excerpt mark.changed"))[0].starts_with("Engineers found 31 cracks")
+  tab.type("Search the day’s news", "lectures")
+  expect tab.texts(css(".excerpt"))
+    == ["The university has moved its afternoon lectures online for the rest of the week."]
+}
+
+test "the page says what it hid, and Undo brings it back" {
+  tab = open_tab("/")
+  tab.click("Mark read: {wire}")
+  expect tab.is_visible("Marked as read. 12 other articles had nothing to add.")
+  tab.click("12 articles with nothing to add")
+  expect tab.texts(css(".hidden-articles small"))[..2]
+    == ["Newsflash 24 · 05:52", "Radio Marle · 06:05"]
+  expect tab.texts(css(".read a")) == [wire]
+  tab.click("Undo")
+  expect tab.count(css(".entry")) == 75 and tab.count(css(".hidden-articles")) == 0
+}
+
+test "Undo takes back only the last article, and works from the article's own screen" {
+  tab = open_tab("/")
+  tab.click("Mark read: {wire}")
+  tab.click("A day without the Kestrel")
+  tab.click("Mark as read")
+  expect tab.count(css(".read a")) == 2
+  tab.click("Undo")
+  expect tab.texts(css(".read a")) == [wire]
+}
+
+test "a topic can be read to its end" {
+  tab = open_tab("/")
+  tab.click("Rovers takeover")
+  tab.click("Mark read: Fans buy Averil Rovers for £3.2m")
+  tab.click("Mark read: Rovers’ small print leaves out the stadium")
+  tab.click("Mark read: Rovers’ youngest owner is six days old")
+  expect tab.is_visible("Marked as read.")
+  expect tab.texts(css("h1")) == ["You’re all caught up."]
+  expect tab.is_visible("4 articles with nothing to add")
+  tab.click("Mark unread: Rovers’ small print leaves out the stadium")
+  expect tab.count(css(".entry")) == 3
+}
+
+test "starting over asks first" {
+  tab = open_tab("/")
+  tab.click("Mark read: {wire}")
+  tab.click("Start over")
+  tab.press("escape")
+  expect tab.count(css(".entry")) == 62
+  tab.click("Start over")
+  tab.click("Forget it all")
+  expect tab.count(css(".entry")) == 75
+}
+
+test "two tabs keep one history" {
+  (first, second) = (open_tab("/"), open_tab("/"))
+  first.click("Mark read: {wire}")
+  second.click("Mark read: Goodnight, Biscuit")
+  expect first.texts(css(".read a")) == [wire, "Goodnight, Biscuit"]
+  first.click("Undo")
+  expect second.texts(css(".read a")) == ["Goodnight, Biscuit"]
+}
+
+test "a damaged history doesn't break the page" {
+  tab = open_tab("/")
+  tab.store(:local, "history", each("nonsense", `{"ids":["gone"]}`))
+  tab.reload()
+  tab.click("Mark read: {wire}")
+  expect tab.texts(css(".read a")) == [wire]
+}
