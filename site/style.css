@@ -23,6 +23,18 @@ body {
   background: var(--paper);
 }
 
+h1,
+h2,
+p {
+  margin: 0;
+}
+
+h1,
+h2 {
+  font-family: var(--serif);
+  font-weight: 700;
+}
+
 h1 {
   font-size: clamp(1.7rem, 4vw, 2.5rem);
   line-height: 1.1;
@@ -59,6 +71,7 @@ mark.changed {
 
 .swatch.changed { background: var(--changed); }
 .swatch.repeat { background: var(--repeat); }
+.swatch.read { background: var(--foreground); }
 
 .flag {
   padding: 0.1rem 0.5rem;

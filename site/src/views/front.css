@@ -6,6 +6,12 @@
   counter-reset: rank;
 }
 
+.standfirst {
+  margin-top: 0.4rem;
+  font: italic 1.15rem / 1.4 var(--serif);
+  color: var(--muted-foreground);
+}
+
 .front {
   display: grid;
   grid-template-columns: minmax(0, 1fr) 18.5rem;

@@ -4,13 +4,16 @@ import ./layout { Layout }
 import ./row { Row }
 import ./search_bar { SearchBar }
 import ./shelves { HiddenShelf, ReadShelf }
+import ./skyline { Skyline }
 
 pub view Front() at "/" in Layout {
   live ranked = reader.ranked
 
   <title>"Only the New Parts"</title>
   <h1>{heading(reader.found.size, @ranked.listed.size)}</h1>
+  <Standfirst/>
   <SearchBar/>
+  if not reader.found.is_empty() { <Skyline articles={reader.found} ranked={@ranked}/> }
   <div class="front">
     <div>
       if @ranked.listed.is_empty() { <NothingListed/> }
@@ -23,6 +26,22 @@ pub view Front() at "/" in Layout {
       <ReadShelf/>
     </div>
   </div>
+}
+
+view Standfirst() {
+  hidden = reader.ranked.hidden.size
+  read = reader.found.size - reader.ranked.listed.size - hidden
+
+  <p class="standfirst">
+    if reader.found.is_empty() {
+      "A search looks in the headline, the outlet’s name and the text."
+    } else if reader.read.is_empty() {
+      "Most of the news repeats itself. Mark an article as read, and watch the rest shrink."
+    } else {
+      "Of {reader.found.size.with_noun("article", "articles")}, you’ve read {read}"
+      if hidden > 0 { " and can skip {hidden}." } else { "." }
+    }
+  </p>
 }
 
 view NothingListed() {

@@ -23,6 +23,7 @@ test "the page says what it hid, and Undo brings it back" {
   tab = open_tab("/")
   tab.click("Mark read: {wire}")
   expect tab.is_visible("Marked as read. 12 other articles had nothing to add.")
+  expect tab.texts(css(".standfirst")) == ["Of 75 articles, you’ve read 1 and can skip 12."]
   tab.click("12 articles with nothing to add")
   expect tab.texts(css(".hidden-articles small"))[..2]
     == ["Newsflash 24 · 05:52", "Radio Marle · 06:05"]

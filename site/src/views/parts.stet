@@ -35,10 +35,11 @@ pub view Tally(entry: Entry) {
   </p>
 }
 
-pub view Legend() {
+pub view Legend(has_read: Bool = false) {
   <p class="legend">
     <span><i class="swatch"></i>"New to you"</span>
     <span><i class="swatch changed"></i>"Changed figure or reversal"</span>
     <span><i class="swatch repeat"></i>"Seen before"</span>
+    if has_read { <span><i class="swatch read"></i>"Read"</span> }
   </p>
 }

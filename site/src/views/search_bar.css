@@ -6,10 +6,10 @@
   margin-block: 1.25rem;
 }
 
-.input {
+input {
   flex: 1 1 12rem;
   width: auto;
-  background: var(--sheet);
+  background-color: var(--sheet);
 }
 
 .topics {
@@ -24,6 +24,7 @@
 button {
   flex: none;
   padding-inline: 0.8rem;
+  border: 1px solid var(--repeat);
   border-radius: 2rem;
   background: transparent;
   font-size: 0.83rem;

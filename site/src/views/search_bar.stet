@@ -1,19 +1,15 @@
-import icons { Icon }
 import ../reader
 import ../rules/search
 
 pub view SearchBar() {
   <div class="search-bar" role="search">
-    <div class="input">
-      <Icon name={icons.search}/>
-      <input
-        type="search"
-        aria-label="Search the day’s news"
-        placeholder="Search the day’s news"
-        value={reader.search.words}
-        on.input={reader.search_for(value)}
-      />
-    </div>
+    <input
+      type="search"
+      aria-label="Search the day’s news"
+      placeholder="Search the day’s news"
+      value={reader.search.words}
+      on.input={reader.search_for(value)}
+    />
     <div class="topics" role="group" aria-label="Topic">
       <Topic topic={none}/>
       for topic in search.topics(reader.articles) { <Topic topic={topic}/> }

@@ -5,6 +5,15 @@
   outline: none;
 }
 
+.hidden-articles {
+  padding-block: 0.9rem 0;
+  border-bottom: none;
+}
+
+summary {
+  padding: 0;
+}
+
 header {
   display: flex;
   align-items: baseline;
