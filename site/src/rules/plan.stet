@@ -1,0 +1,62 @@
+// Proposes what to read in the time that there is.
+import ./article { Article }
+import ./novelty { new_count }
+import ./ranking { Entry, is_read }
+
+// A careful pace, since news is dense with names and figures.
+const words_a_second = 3
+const seconds_to_skim_a_repeat = 2
+const seconds_to_open = 10
+
+pub fn seconds_to_read(entry: Entry) -> Int {
+  claim result > 0
+
+  var words: Int = 0
+  for i, sentence in entry.article.body.sentences {
+    invariant words >= 0
+
+    if entry.verdicts[i].is_new() { words += sentence.words.size }
+  }
+
+  seconds_to_open + words.ceil_div(words_a_second) + seconds_to_skim_a_repeat * entry.repeat_count()
+}
+
+// Whether an article is unread, and adds as many sentences as its entry says, and at least one.
+spec fn is_worth_reading(entry: Entry, seen: [Article]) -> Bool {
+  not is_read(entry.article, seen)
+    and entry.new_count() > 0
+    and entry.new_count() == new_count(entry.article, seen)
+}
+
+// Each entry is judged as it will be when she reaches it, having read those before it.
+pub fn propose(candidates: [Article], read: [Article], seconds: Int) -> List<Entry> {
+  claim result.sum(seconds_to_read) <= max(seconds, 0)
+  claim every i, entry in result {
+    is_worth_reading(entry, read + result[..i].map(it => it.article))
+  }
+
+  var steps = List<Entry>(), seen: List<Article> = copy read, left = seconds
+  loop {
+    invariant left == seconds - steps.sum(seconds_to_read) and (steps.is_empty() or left >= 0)
+    invariant identical(seen, read + steps.map(it => it.article))
+    invariant every i, entry in steps {
+      is_worth_reading(entry, read + steps[..i].map(it => it.article))
+    }
+
+    next = best_value(candidates, seen, left) else return steps
+    left -= seconds_to_read(next)
+    seen.push(next.article)
+    steps.push(next)
+  }
+}
+
+// Of the articles that fit, the one that tells her the most for each second.
+fn best_value(candidates: [Article], seen: [Article], seconds: Int) -> Entry? {
+  claim if result is some(entry) {
+    is_worth_reading(entry, seen) and seconds_to_read(entry) <= seconds
+  }
+
+  ranking.rank(candidates, seen).listed
+    .filter(entry => seconds_to_read(entry) <= seconds)
+    .min_by(entry => 1000 * seconds_to_read(entry) / entry.score())
+}
