@@ -1,5 +1,6 @@
 import ./views/front
 import ./views/layout { Layout, Missing }
 import ./views/reading
+import ./views/reading_list
 
 view NotFound() at else in Layout { <Missing/> }

@@ -25,6 +25,40 @@
   color: var(--muted-foreground);
 }
 
+nav {
+  display: flex;
+  gap: 1.4rem;
+  margin-inline-start: auto;
+}
+
+nav a {
+  padding-block: 0.25rem;
+  font-size: 0.9rem;
+  color: var(--muted-foreground);
+  text-decoration: none;
+}
+
+nav a:hover,
+nav a[aria-current] {
+  color: var(--foreground);
+}
+
+nav a[aria-current] {
+  box-shadow: 0 3px var(--fresh);
+}
+
+@media (width < 52rem) {
+  .dateline {
+    display: none;
+  }
+}
+
+@media (width < 36rem) {
+  nav {
+    width: 100%;
+  }
+}
+
 main {
   padding-top: 1.75rem;
 }

@@ -1,12 +1,23 @@
+import router
 import widgets/dialog
 import widgets/toasts
 import widgets/tooltips
 
 pub view Layout(children: view()) {
+  screen = router.segments().first() else ""
+
   <div class="page">
     <header class="masthead">
       <a class="nameplate" href="/">"Only the " <mark>"New Parts"</mark></a>
       <p class="dateline">"Port Averil · Tuesday · every word made up"</p>
+      <nav>
+        <a href="/" aria-current={if screen == "" { "page" }}>
+          "News"
+        </a>
+        <a href="/reading-list" aria-current={if screen == "reading-list" { "page" }}>
+          "Reading list"
+        </a>
+      </nav>
     </header>
     <main>children()</main>
     <toasts.ToastList/>

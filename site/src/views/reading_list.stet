@@ -1,0 +1,85 @@
+// The screen that proposes a reading list, and takes her through it.
+import ../planner
+import ../reader
+import ../rules/plan
+import ../rules/sitting { Minutes }
+import ./layout { Layout }
+import ./search_bar { SearchBar }
+import ./steps { CurrentStep, FinishedStep, LaterStep, duration }
+
+const choices: List<Minutes> = [2, 5, 10, 15]
+
+pub view ReadingList() at "/reading-list" in Layout {
+  <title>"Reading list · Only the New Parts"</title>
+  <header>
+    <h1>"Your next {planner.sitting.minutes.with_noun("minute", "minutes")}"</h1>
+    <div class="segmented" role="group" aria-label="Time to read">
+      for minutes in choices {
+        <button
+          aria-pressed={planner.sitting.minutes == minutes}
+          on.click={planner.set_minutes(minutes)}
+        >
+          "{minutes} min"
+        </button>
+      }
+    </div>
+  </header>
+  <SearchBar/>
+  <Timeline/>
+  <ol>
+    for done in planner.finished { <FinishedStep done={done}/> }
+    for i, entry in planner.remaining key entry.article.id {
+      if i == 0 { <CurrentStep entry={entry}/> } else { <LaterStep entry={entry}/> }
+    }
+  </ol>
+  if planner.remaining.is_empty() { <Ending/> }
+}
+
+// The time that she has, as a bar with a piece for each article.
+view Timeline() {
+  steps = planner.remaining
+  seconds = steps.sum(plan.seconds_to_read)
+  spare = max(planner.sitting.seconds_left(reader.read) - seconds, 0)
+  skipped = planner.sitting.skipped.size
+
+  <div class="timeline" aria-hidden="true">
+    for done in planner.finished { <i class="spent" style.flex-grow={done.seconds}></i> }
+    for step in steps key step.article.id { <i style.flex-grow={plan.seconds_to_read(step)}></i> }
+    if spare > 0 { <i class="spare" style.flex-grow={spare}></i> }
+  </div>
+  <p class="totals">
+    if not steps.is_empty() {
+      <span role="status">
+        <b>"{steps.size.with_noun("article", "articles")} to go, in {duration(seconds)}: "</b>
+        "{steps.sum(step => step.new_count()).with_noun("new sentence", "new sentences")} to read, "
+        "and {steps.sum(step => step.repeat_count()).with_noun("repeat", "repeats")} to skip."
+      </span>
+    }
+    if skipped > 0 {
+      <button class="link" on.click={planner.restore_skipped()}>
+        "Bring back {skipped} skipped"
+      </button>
+    }
+  </p>
+}
+
+view Ending() {
+  unseen = reader.ranked.listed.filter(it => not planner.sitting.skipped.has(it.article.id)).size
+
+  <div class="empty" id="current" tabindex="-1">
+    if reader.found.is_empty() {
+      <h2>"Nothing today matches that."</h2>
+    } else if reader.ranked.listed.is_empty() {
+      <h2>"You’re all caught up."</h2>
+    } else if unseen == 0 {
+      <h2>"All that’s left is what you skipped."</h2>
+    } else {
+      <h2>"That’s your time."</h2>
+      <p>"{unseen.with_noun("article still has", "articles still have")} something new."</p>
+      <button class="primary" on.click={planner.start(10)}>"Plan another ten minutes"</button>
+    }
+    if unseen == 0 and not reader.search.is_everything() {
+      <button on.click={reader.clear_search()}>"Show all the news"</button>
+    }
+  </div>
+}

@@ -1,0 +1,52 @@
+import test_tabs { css, open_tab }
+
+with test_tabs
+
+const next = "Mark read and go on"
+const wire = "Fans buy Averil Rovers for £3.2m"
+
+test "the list stays as it was proposed while she works through it" {
+  tab = open_tab("/reading-list")
+  proposed = tab.texts(css(".step h2"))
+  for i, headline in proposed {
+    expect tab.texts(css(".step h2")) == proposed[i..]
+    tab.click(next)
+    expect tab.texts(css(".finished a")).last() == headline and tab.is_focused(css("#current"))
+    if i == 2 { tab.reload() }
+  }
+
+  expect tab.is_visible("That’s your time.")
+  tab.click("Plan another ten minutes")
+  expect tab.count(css(".finished")) == 0
+  expect tab.texts(css(".step h2")).all(headline => not proposed.has(headline))
+}
+
+test "nothing is dimmed until she has read what it repeats" {
+  tab = open_tab("/reading-list")
+  tab.click("Rovers takeover")
+  expect tab.texts(css(".current h2")) == [wire] and tab.count(css("a.repeat")) == 0
+  tab.click(next)
+  expect tab.count(css("a.repeat")) == 2
+  tab.click("Mark unread: {wire}")
+  expect tab.texts(css(".current h2")) == [wire] and tab.count(css("a.repeat")) == 0
+}
+
+test "a skipped article doesn't count as seen, and can be brought back" {
+  tab = open_tab("/reading-list")
+  tab.click("Rovers takeover")
+  tab.click("Skip it")
+  expect not tab.texts(css(".step h2")).has(wire) and tab.count(css("a.repeat")) == 0
+  for _ in 0..6 { tab.click("Skip it") }
+  expect tab.is_visible("All that’s left is what you skipped.")
+  tab.click("Bring back 7 skipped")
+  expect tab.texts(css(".current h2")) == [wire]
+}
+
+test "an empty list says why" {
+  tab = open_tab("/reading-list")
+  tab.type("Search the day’s news", "zebra")
+  expect tab.is_visible("Nothing today matches that.")
+  tab.type("Search the day’s news", "sprats")
+  tab.click(next)
+  expect tab.is_visible("You’re all caught up.")
+}

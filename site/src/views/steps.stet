@@ -1,0 +1,75 @@
+// The articles in a reading list. Only the current one is open, because a later one's repeats may
+// be of sentences that she hasn't reached, and nothing is dimmed until she has seen it.
+import icons { Icon }
+import ../planner
+import ../reader
+import ../rules/plan
+import ../rules/ranking { Entry }
+import ../rules/sitting { Done }
+import ./annotated { Annotated }
+import ./parts { Byline, Legend, Tally, is_extra_click }
+import ./reading
+
+pub view FinishedStep(done: Done) {
+  article = reader.read.first_where(it => it.id == done.article) else return
+
+  <li class="step finished">
+    <a href="/articles/{article.id}">{article.headline}</a>
+    <button
+      class="ghost icon small"
+      aria-label="Mark unread: {article.headline}"
+      data-tip="Mark as unread"
+      on.click={if not is_extra_click(event) { reader.mark_unread(article.id) }}
+    >
+      <Icon name={icons.undo_2}/>
+    </button>
+  </li>
+}
+
+pub view CurrentStep(entry: Entry) {
+  fn move_on(event: PointerEvent, has_read: Bool) {
+    if is_extra_click(event) { return }
+    if has_read { planner.finish(entry) } else { planner.skip(entry.article.id) }
+    show_current()
+  }
+
+  <li class="step current" id="current" tabindex="-1">
+    <Heading entry={entry}/>
+    <div class="text">
+      <Annotated entry={entry} read={reader.read} link={reading.address}/>
+      <footer>
+        <button class="primary" on.click={move_on(event, true)}>
+          <Icon name={icons.check}/>"Mark read and go on"
+        </button>
+        <button on.click={move_on(event, false)}>"Skip it"</button>
+        <Legend/>
+      </footer>
+    </div>
+  </li>
+}
+
+fn show_current() {
+  Window.focus("current")
+  Window.scroll_to("current")
+}
+
+pub view LaterStep(entry: Entry) {
+  <li class="step later"><Heading entry={entry}/></li>
+}
+
+view Heading(entry: Entry) {
+  <div class="heading">
+    <Byline article={entry.article}/>
+    <h2>{entry.article.headline}</h2>
+    <Tally entry={entry}/>
+  </div>
+  <span class="time">{duration(plan.seconds_to_read(entry))}</span>
+}
+
+pub fn duration(seconds: Int) -> Text {
+  match (seconds / 60, seconds % 60) {
+    (0, rest) => "{rest} s"
+    (minutes, 0) => "{minutes} min"
+    (minutes, rest) => "{minutes} min {rest} s"
+  }
+}
