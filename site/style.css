@@ -2,7 +2,7 @@
 
 @palette { color: #1f5c8b; gray: warm; buttons: ink }
 
-/* Newsprint and two highlighter pens: yellow for what's new, and coral for what has changed. */
+/* Newsprint and three pens: yellow for news, coral for changes, and blue for earlier versions. */
 :root {
   --serif: "Iowan Old Style", Charter, "Bitstream Charter", Georgia, "Liberation Serif", serif;
   --font-heading: var(--serif);
@@ -15,6 +15,9 @@
   --changed: light-dark(#e8563a, #f4755b);
   --changed-wash: light-dark(#ffddd2, #55261c);
   --changed-text: light-dark(#a32c14, #ffb4a3);
+  --earlier: light-dark(#8fa9c9, #6f8bb0);
+  --earlier-wash: light-dark(#e2ebf6, #26323f);
+  --earlier-text: light-dark(#35557d, #b5cbe8);
   --repeat: light-dark(#d9d3c6, #443f37);
   --repeat-text: light-dark(#767065, #918a7e);
 }
@@ -56,9 +59,8 @@ mark {
   -webkit-box-decoration-break: clone;
 }
 
-mark.changed {
-  background: var(--changed-wash);
-}
+mark.changed { background: var(--changed-wash); }
+mark.earlier { background: var(--earlier-wash); }
 
 .swatch {
   display: inline-block;
@@ -70,6 +72,7 @@ mark.changed {
 }
 
 .swatch.changed { background: var(--changed); }
+.swatch.earlier { background: var(--earlier); }
 .swatch.repeat { background: var(--repeat); }
 .swatch.read { background: var(--foreground); }
 
@@ -79,6 +82,11 @@ mark.changed {
   background: var(--changed-wash);
   color: var(--changed-text);
   font-weight: 600;
+}
+
+.flag.earlier {
+  background: var(--earlier-wash);
+  color: var(--earlier-text);
 }
 
 @media (prefers-reduced-motion: reduce) {

@@ -2,11 +2,12 @@
 // has no say in what's hidden.
 import ./sentence { Sentence }
 
-pub table Change | is_factual: Bool {
-  figure         | true
-  negation       | true
-  wording        | false
-}
+pub type Change = figure | negation | wording | earlier_figure | earlier_negation
+
+pub fn Change.is_correction(self) -> Bool { self is :figure | :negation }
+
+// Whether she has already read a later version of the fact.
+pub fn Change.is_superseded(self) -> Bool { self is :earlier_figure | :earlier_negation }
 
 // Below this, two sentences are taken to be about different things.
 pub const least_resemblance = 65
@@ -23,9 +24,14 @@ pub fn resemblance(a: Sentence, b: Sentence) -> Int {
   200 * shared / total
 }
 
-pub fn between(before: Sentence, after: Sentence) -> Change {
-  if before.negations.size != after.negations.size { return :negation }
-  if has_changed_figure(before, after) { :figure } else { :wording }
+// `is_earlier` says that `sentence` was filed before the one that she has seen.
+pub fn between(seen: Sentence, sentence: Sentence, is_earlier: Bool = false) -> Change {
+  if seen.negations.size != sentence.negations.size {
+    return if is_earlier { :earlier_negation } else { :negation }
+  }
+
+  if not has_changed_figure(seen, sentence) { return :wording }
+  if is_earlier { :earlier_figure } else { :figure }
 }
 
 // A figure that's only added or cut is a detail, and not a correction.

@@ -6,5 +6,6 @@ test "the changed words are picked out, and house style isn't" {
 }
 
 test "swapping two figures is a change of figure" {
-  expect between(Sentence("They won 3 and lost 5."), Sentence("They won 5 and lost 3.")) == :figure
+  (seen, swapped) = (Sentence("They won 3 and lost 5."), Sentence("They won 5 and lost 3."))
+  expect between(seen, swapped) == :figure
 }

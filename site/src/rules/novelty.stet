@@ -11,7 +11,9 @@ pub type Verdict = fresh | revised(Source, Change) | repeat(Source)
 
 pub fn Verdict.is_new(self) -> Bool { self is not :repeat(_) }
 
-pub fn Verdict.changes_a_fact(self) -> Bool { self is :revised(_, how) and how.is_factual }
+pub fn Verdict.is_correction(self) -> Bool { self is :revised(_, how) and how.is_correction() }
+
+pub fn Verdict.is_superseded(self) -> Bool { self is :revised(_, how) and how.is_superseded() }
 
 pub spec fn is_seen(sentence: Sentence, read: [Article]) -> Bool {
   any article in read {
@@ -32,12 +34,12 @@ pub spec fn is_original(source: Source, sentence: Sentence, read: [Article]) -> 
   }
 }
 
-pub fn judge(sentence: Sentence, read: [Article]) -> Verdict {
+pub fn judge(sentence: Sentence, filed: Str, read: [Article]) -> Verdict {
   claim result.is_new() == not is_seen(sentence, read)
   claim if result is :repeat(source) { is_original(source, sentence, read) }
 
   if first_sighting(sentence, read) is some(source) { return :repeat(source) }
-  (source, how) = closest(sentence, read) else return :fresh
+  (source, how) = closest(sentence, filed, read) else return :fresh
   :revised(source, how)
 }
 
@@ -56,7 +58,7 @@ fn first_sighting(sentence: Sentence, read: [Article]) -> Source? {
 
 // Of equally close sentences this takes the last that was filed, so that a figure is compared with
 // the most recent one that she knows.
-fn closest(sentence: Sentence, read: [Article]) -> (Source, Change)? {
+fn closest(sentence: Sentence, filed: Str, read: [Article]) -> (Source, Change)? {
   var best: (Source, Change)? = none
   var best_resemblance = change.least_resemblance, best_filed = ""
   for article in read {
@@ -64,7 +66,8 @@ fn closest(sentence: Sentence, read: [Article]) -> (Source, Change)? {
       resemblance = change.resemblance(sentence, other)
       is_later = article.filed > best_filed
       if resemblance > best_resemblance or (resemblance == best_resemblance and is_later) {
-        best = (Source { article: article.id, position }, change.between(other, sentence))
+        how = change.between(other, sentence, is_earlier: filed < article.filed)
+        best = (Source { article: article.id, position }, how)
         best_resemblance = resemblance
         best_filed = article.filed
       }

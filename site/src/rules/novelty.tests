@@ -1,6 +1,8 @@
 import ./samples { Line, generated, sample }
 
-fn verdict(text: Str, read: [Article]) -> Verdict { judge(Sentence(text), read) }
+fn verdict(text: Str, read: [Article], filed: Str = "18:00") -> Verdict {
+  judge(Sentence(text), filed, read)
+}
 
 fn wire() -> Article {
   sample("wire", "The bridge is closed to traffic.\nEngineers found 14 cracks in the deck.")
@@ -26,6 +28,15 @@ test "a near match says what changed" {
     ("Engineers found 14 cracks in the deck in 2019.", Change.wording),
   )
   expect verdict(text, [wire()]) == :revised(cracks, how)
+}
+
+test "a version that was filed before hers is shown, but isn't a correction" {
+  (text, how) = each(
+    ("Engineers found 9 cracks in the deck.", Change.earlier_figure),
+    ("Engineers found no cracks in the deck.", Change.earlier_negation),
+  )
+  expect verdict(text, [wire()], filed: "08:59") == :revised(cracks, how)
+  expect verdict(text, [wire()], filed: "09:00").is_correction()
 }
 
 test "a figure is compared with the last one to be filed, whichever she read first" {

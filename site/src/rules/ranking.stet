@@ -14,7 +14,9 @@ pub fn Entry.new_count(self) -> Int { @verdicts.count(verdict => verdict.is_new(
 
 pub fn Entry.repeat_count(self) -> Int { @verdicts.size - @new_count() }
 
-pub fn Entry.correction_count(self) -> Int { @verdicts.count(verdict => verdict.changes_a_fact()) }
+pub fn Entry.correction_count(self) -> Int { @verdicts.count(verdict => verdict.is_correction()) }
+
+pub fn Entry.superseded_count(self) -> Int { @verdicts.count(verdict => verdict.is_superseded()) }
 
 pub fn Entry.change_count(self, change: Change) -> Int {
   @verdicts.count(verdict => verdict is :revised(_, how) and how == change)
@@ -25,7 +27,7 @@ pub fn Entry.score(self) -> Int { @new_count() + (correction_weight - 1) * @corr
 // The position of the sentence to quote in the list: a correction if there is one, and otherwise
 // something that she hasn't seen in any form.
 pub fn Entry.highlight(self) -> Int? {
-  if @verdicts.find_where(verdict => verdict.changes_a_fact()) is some(i) { return i }
+  if @verdicts.find_where(verdict => verdict.is_correction()) is some(i) { return i }
   if @verdicts.find(:fresh) is some(i) { return i }
   @verdicts.find_where(verdict => verdict.is_new())
 }
@@ -38,7 +40,10 @@ pub fn assess(article: Article, read: [Article]) -> Entry {
     if verdict is :repeat(source) { novelty.is_original(source, article.body.sentences[i], read) }
   }
 
-  Entry { article, verdicts: article.body.sentences.map(sentence => novelty.judge(sentence, read)) }
+  Entry {
+    article,
+    verdicts: article.body.sentences.map(sentence => novelty.judge(sentence, article.filed, read)),
+  }
 }
 
 pub fn is_read(article: Article, read: [Article]) -> Bool {

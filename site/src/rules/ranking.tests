@@ -39,3 +39,12 @@ test "each article is read, listed or hidden" (drafts: List<List<Line>>, how_man
   placed = read.map(article => article.id) + ids(ranking.listed) + ids(ranking.hidden)
   expect placed.sorted() == articles.map(article => article.id).sorted()
 }
+
+test "a figure that she has a later version of keeps an article listed, but doesn't raise it" {
+  late = sample(
+    "late",
+    "The bridge is shut. Engineers found 31 cracks. Ferries are free.",
+    filed: "20:00",
+  )
+  expect rank(morning()[..1], [late]).listed.map(entry => entry.score()) == [1]
+}

@@ -26,8 +26,7 @@ a.repeat:is(:hover, :focus-visible) {
   text-decoration-color: currentColor;
 }
 
-.changed strong,
-.factual strong {
+.changed strong {
   color: var(--changed-text);
 }
 
@@ -58,9 +57,8 @@ a.repeat:is(:hover, :focus-visible) {
   overflow-wrap: anywhere;
 }
 
-.note.factual {
-  border-color: var(--changed);
-}
+.note.changed { border-color: var(--changed); }
+.note.earlier { border-color: var(--earlier); }
 
 .note .before {
   color: var(--muted-foreground);

@@ -34,12 +34,11 @@ pub view Annotated(entry: Entry, read: [Article], link: fn(Source) -> Href) {
         <div class="notes">
           for i in paragraph.start..paragraph.end {
             :revised(source, how) = entry.verdicts[i] else continue
-            original = look_up(source, read)
             <Note
-              title={note_title(how, is_older: entry.article.filed < original.filed)}
-              is_factual={how.is_factual}
+              title={note_title(how)}
+              pen={tone(entry.verdicts[i])}
               sentence={body.sentences[i]}
-              original={original}
+              original={look_up(source, read)}
               href={link(source)}
             />
           }
@@ -64,13 +63,12 @@ fn Original.place(self) -> Text {
   if @filed.is_empty() { @outlet } else { "{@outlet}, {@filed}" }
 }
 
-// An article that was filed before the one that she read may be out of date, so its note says so.
-table note_title(how: Change, is_older: Bool = false) -> Str {
-  :figure   | false => "Changed figure"
-  :figure   | true  => "Earlier figure"
-  :negation | false => "Reversal"
-  :negation | true  => "Later reversed"
-  :wording  | _     => "Different wording"
+table note_title(how: Change) -> Str {
+  :figure           => "Changed figure"
+  :negation         => "Reversal"
+  :wording          => "Different wording"
+  :earlier_figure   => "Earlier figure"
+  :earlier_negation => "Later reversed"
 }
 
 view Repeat(text: Str, original: Original, href: Href) {
@@ -83,8 +81,8 @@ view Repeat(text: Str, original: Original, href: Href) {
   </tooltips.HoverCard>
 }
 
-view Note(title: Str, is_factual: Bool, sentence: Sentence, original: Original, href: Href) {
-  <aside class="note" class.factual={is_factual}>
+view Note(title: Str, pen: Literal, sentence: Sentence, original: Original, href: Href) {
+  <aside class="note {pen}">
     <b>{title}</b>
     <span class="before">
       "You read: " <Compared sentence={original.sentence} other={sentence}/>

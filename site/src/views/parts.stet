@@ -10,13 +10,15 @@ pub view Byline(article: Article) {
 // The class that colors a sentence, and whatever stands for it.
 pub fn tone(verdict: Verdict) -> Literal {
   if not verdict.is_new() { return "repeat" }
-  if verdict.changes_a_fact() { "changed" } else { "fresh" }
+  if verdict.is_superseded() { return "earlier" }
+  if verdict.is_correction() { "changed" } else { "fresh" }
 }
 
 // A bar with a piece for each sentence, and the same in words.
 pub view Tally(entry: Entry) {
   figures = entry.change_count(:figure)
   negations = entry.change_count(:negation)
+  earlier = entry.superseded_count()
 
   <p class="tally">
     <span class="strip" aria-hidden="true">
@@ -32,13 +34,17 @@ pub view Tally(entry: Entry) {
     if negations > 0 {
       <span class="flag">{negations.with_noun("reversal", "reversals")}</span>
     }
+    if earlier > 0 {
+      <span class="flag earlier">{earlier.with_noun("earlier version", "earlier versions")}</span>
+    }
   </p>
 }
 
 pub view Legend(has_read: Bool = false) {
   <p class="legend">
     <span><i class="swatch"></i>"New to you"</span>
-    <span><i class="swatch changed"></i>"Changed figure or reversal"</span>
+    <span><i class="swatch changed"></i>"Changed"</span>
+    <span><i class="swatch earlier"></i>"Earlier version"</span>
     <span><i class="swatch repeat"></i>"Seen before"</span>
     if has_read { <span><i class="swatch read"></i>"Read"</span> }
   </p>

@@ -53,6 +53,8 @@ test "an older article's figures are shown, and are said to be older" {
   tab.click(wire)
   expect tab.texts(css(".note b"))
     == ["Different wording", "Earlier figure", "Earlier figure", "Later reversed", "Earlier figure"]
+  expect tab.texts(css(".flag")) == ["4 earlier versions"]
+  expect tab.count(css("mark.earlier")) == 4 and tab.count(css("mark.changed")) == 0
 }
 
 test "marking an article as unread stops it from dimming others" {

@@ -42,11 +42,13 @@ i {
 
 /* The stripes are as tall as `sentence_pixels` in skyline.stet. */
 .changed,
+.earlier,
 .fresh {
   background: repeating-linear-gradient(to top, transparent 0 1px, var(--pen) 1px 9px);
 }
 
 .changed { --pen: var(--changed); }
+.earlier { --pen: var(--earlier); }
 .fresh { --pen: var(--fresh); }
 .repeat { background: var(--repeat); }
 .is-read .repeat { background: var(--foreground); }

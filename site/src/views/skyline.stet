@@ -39,6 +39,7 @@ pub view Skyline(articles: [Article], ranked: Ranking) {
 view Tower(article: Article, entry: read Entry?) {
   new_count = entry?.new_count() else 0
   changed = entry?.correction_count() else 0
+  earlier = entry?.superseded_count() else 0
   seen = article.body.sentences.size - new_count
   state = if entry is none { "read" } else { "{new_count} new" }
 
@@ -51,7 +52,8 @@ view Tower(article: Article, entry: read Entry?) {
     data-tip="{article.outlet}: {article.headline} ({state})"
   >
     <i class="changed" style.height="{changed * sentence_pixels}px"></i>
-    <i class="fresh" style.height="{(new_count - changed) * sentence_pixels}px"></i>
+    <i class="fresh" style.height="{(new_count - changed - earlier) * sentence_pixels}px"></i>
+    <i class="earlier" style.height="{earlier * sentence_pixels}px"></i>
     <i class="repeat" style.height="{seen * flattened_pixels}px"></i>
   </a>
 }
