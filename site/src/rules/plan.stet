@@ -4,21 +4,23 @@ import ./novelty { new_count }
 import ./ranking { Entry, is_read }
 
 // A careful pace, since news is dense with names and figures.
-const words_a_second = 3
+const words_a_minute = 150
 const seconds_to_skim_a_repeat = 2
-const seconds_to_open = 10
+const seconds_to_compare_versions = 5
+const seconds_to_settle_in = 20
 
 pub fn seconds_to_read(entry: Entry) -> Int {
   claim result > 0
 
-  var words: Int = 0
+  var words: Size = 0
   for i, sentence in entry.article.body.sentences {
-    invariant words >= 0
-
     if entry.verdicts[i].is_new() { words += sentence.words.size }
   }
 
-  seconds_to_open + words.ceil_div(words_a_second) + seconds_to_skim_a_repeat * entry.repeat_count()
+  seconds_to_settle_in
+    + (60 * words).ceil_div(words_a_minute)
+    + seconds_to_compare_versions * entry.verdicts.count(verdict => verdict is :revised(_, _))
+    + seconds_to_skim_a_repeat * entry.repeat_count()
 }
 
 // Whether an article is unread, and adds as many sentences as its entry says, and at least one.
@@ -43,20 +45,25 @@ pub fn propose(candidates: [Article], read: [Article], seconds: Int) -> List<Ent
       is_worth_reading(entry, read + steps[..i].map(it => it.article))
     }
 
-    next = best_value(candidates, seen, left) else return steps
+    next = best_next(candidates, seen, left) else return steps
     left -= seconds_to_read(next)
     seen.push(next.article)
     steps.push(next)
   }
 }
 
-// Of the articles that fit, the one that tells her the most for each second.
-fn best_value(candidates: [Article], seen: [Article], seconds: Int) -> Entry? {
+// Of the articles that fit, the one that's worth the most. That makes for a few full articles,
+// where going by worth for each second would make for many scraps.
+fn best_next(candidates: [Article], seen: [Article], seconds: Int) -> Entry? {
   claim if result is some(entry) {
     is_worth_reading(entry, seen) and seconds_to_read(entry) <= seconds
   }
 
   ranking.rank(candidates, seen).listed
-    .filter(entry => seconds_to_read(entry) <= seconds)
-    .min_by(entry => 1000 * seconds_to_read(entry) / entry.score())
+    .filter(entry => worth(entry) > 0 and seconds_to_read(entry) <= seconds)
+    .min_by(entry => -worth(entry))
 }
+
+// An earlier version counts against an article here, since it could leave her with the wrong
+// figure.
+pub fn worth(entry: Entry) -> Int { entry.score() - 2 * entry.superseded_count() }

@@ -1,6 +1,6 @@
 import ./samples { sample }
 
-// Each of these takes 11 seconds.
+// Each of these takes 22 seconds.
 fn day() -> List<Article> {
   [sample("a", "Ferries are free."), sample("b", "Buses run late.")]
 }

@@ -64,21 +64,26 @@ view Timeline() {
 }
 
 view Ending() {
-  unseen = reader.ranked.listed.filter(it => not planner.sitting.skipped.has(it.article.id)).size
+  listed = reader.ranked.listed
+  unskipped = listed.filter(entry => not planner.sitting.skipped.has(entry.article.id))
+  is_out_of_time = unskipped.any(entry => plan.worth(entry) > 0)
 
   <div class="empty" id="current" tabindex="-1">
-    if reader.found.is_empty() {
+    if is_out_of_time {
+      <h2>"That’s your time."</h2>
+      <p>"{listed.size.with_noun("article still has", "articles still have")} something new."</p>
+      <button class="primary" on.click={planner.start(10)}>"Plan another ten minutes"</button>
+    } else if reader.found.is_empty() {
       <h2>"Nothing today matches that."</h2>
-    } else if reader.ranked.listed.is_empty() {
+    } else if listed.is_empty() {
       <h2>"You’re all caught up."</h2>
-    } else if unseen == 0 {
+    } else if unskipped.is_empty() {
       <h2>"All that’s left is what you skipped."</h2>
     } else {
-      <h2>"That’s your time."</h2>
-      <p>"{unseen.with_noun("article still has", "articles still have")} something new."</p>
-      <button class="primary" on.click={planner.start(10)}>"Plan another ten minutes"</button>
+      <h2>"What’s left is mostly earlier versions of what you’ve read."</h2>
+      <a href="/">"See them in the full list"</a>
     }
-    if unseen == 0 and not reader.search.is_everything() {
+    if not is_out_of_time and not reader.search.is_everything() {
       <button on.click={reader.clear_search()}>"Show all the news"</button>
     }
   </div>

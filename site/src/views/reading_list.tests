@@ -5,6 +5,25 @@ with test_tabs
 const next = "Mark read and go on"
 const wire = "Fans buy Averil Rovers for £3.2m"
 
+test "the times and totals are as counted by hand" {
+  tab = open_tab("/reading-list")
+  tab.click("Rovers takeover")
+  expect tab.texts(css(".time")) == ["54 s", "52 s", "38 s"]
+  expect tab.texts(css(".count"))
+    == ["6 new of 6 sentences", "3 new of 5 sentences", "2 new of 5 sentences"]
+  expect tab.texts(css(".totals"))
+    == ["3 articles to go, in 2 min 24 s: 11 new sentences to read, and 5 repeats to skip."]
+  tab.click("2 min")
+  expect tab.texts(css("h1")) == ["Your next 2 minutes"]
+  tab.click(next)
+  expect tab.texts(css(".totals"))
+    == ["1 article to go, in 52 s: 3 new sentences to read, and 2 repeats to skip."]
+  expect [1, 2, 3].map(i => tab.attribute(css(".timeline i:nth-child({i})"), "style") else "")
+    == ["flex-grow: 54;", "flex-grow: 52;", "flex-grow: 14;"]
+  tab.click(next)
+  expect tab.is_visible("1 article still has something new.")
+}
+
 test "the list stays as it was proposed while she works through it" {
   tab = open_tab("/reading-list")
   proposed = tab.texts(css(".step h2"))
@@ -49,4 +68,14 @@ test "an empty list says why" {
   tab.type("Search the day’s news", "sprats")
   tab.click(next)
   expect tab.is_visible("You’re all caught up.")
+}
+
+test "an article that would only set her back is left out, but is still in the full list" {
+  tab = open_tab("/")
+  tab.click("Mark read: Rovers deal: the key points")
+  tab.type("Search the day’s news", "beacon rovers")
+  tab.click("Reading list")
+  expect tab.is_visible("What’s left is mostly earlier versions of what you’ve read.")
+  tab.click("See them in the full list")
+  expect tab.texts(css(".entry h2")) == ["Supporters take over at Anchor Park"]
 }
