@@ -14,9 +14,32 @@
 
 .front {
   display: grid;
-  grid-template-columns: minmax(0, 1fr) 18.5rem;
+  grid-template: auto 1fr / minmax(0, 1fr) 18.5rem;
   align-items: start;
-  gap: 1.5rem 3rem;
+  column-gap: 3rem;
+}
+
+.ranked {
+  grid-area: 1 / 1 / 3 / 2;
+}
+
+.offer {
+  display: grid;
+  justify-items: start;
+  gap: 0.5rem;
+  margin-bottom: 1.25rem;
+  padding: 1.1rem 1.25rem 1.25rem;
+  border-radius: 10px;
+  background: var(--fresh-wash);
+}
+
+.offer h2 {
+  font-size: 1.4rem;
+}
+
+.offer p {
+  margin-bottom: 0.25rem;
+  font-size: 0.9rem;
 }
 
 .shelves {
@@ -26,6 +49,6 @@
 
 @media (width < 56rem) {
   .front {
-    grid-template-columns: minmax(0, 1fr);
+    display: block;
   }
 }

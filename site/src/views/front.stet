@@ -1,4 +1,6 @@
 // The front page, with the list that shrinks.
+import router
+import ../planner
 import ../reader
 import ./layout { Layout }
 import ./row { Row }
@@ -15,7 +17,8 @@ pub view Front() at "/" in Layout {
   <SearchBar/>
   if not reader.found.is_empty() { <Skyline articles={reader.found} ranked={@ranked}/> }
   <div class="front">
-    <div>
+    if not @ranked.listed.is_empty() { <Offer/> }
+    <div class="ranked">
       if @ranked.listed.is_empty() { <NothingListed/> }
       <ol class="articles" aria-label="Articles, with the most to add first" tabindex="-1">
         for entry in @ranked.listed key entry.article.id { <Row entry={entry}/> }
@@ -42,6 +45,19 @@ view Standfirst() {
       if hidden > 0 { " and can skip {hidden}." } else { "." }
     }
   </p>
+}
+
+view Offer() {
+  fn plan() {
+    planner.start(10)
+    router.push("/reading-list")
+  }
+
+  <section class="offer">
+    <h2>"Got ten minutes?"</h2>
+    <p>"Get a short list that covers the most ground, with the repeats dimmed as you go."</p>
+    <button class="primary" on.click={plan()}>"Plan my ten minutes"</button>
+  </section>
 }
 
 view NothingListed() {

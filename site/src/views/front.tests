@@ -82,3 +82,16 @@ test "a damaged history doesn't break the page" {
   tab.click("Mark read: {wire}")
   expect tab.texts(css(".read a")) == [wire]
 }
+
+test "ten minutes can be planned from the search, and each plan starts afresh" {
+  tab = open_tab("/")
+  tab.click("Rovers takeover")
+  tab.click("Plan my ten minutes")
+  expect tab.texts(css("h1")) == ["Your next 10 minutes"] and tab.count(css(".step")) == 3
+  tab.click("2 min")
+  tab.click("Mark read and go on")
+  tab.click("News")
+  expect tab.texts(css(".read a")) == ["Fans buy Averil Rovers for £3.2m"]
+  tab.click("Plan my ten minutes")
+  expect tab.texts(css("h1")) == ["Your next 10 minutes"] and tab.count(css(".step")) == 2
+}

@@ -1,6 +1,7 @@
 // The articles that have left the list, so that nothing is ever out of reach.
 import icons { Icon }
 import widgets/dialog
+import ../planner
 import ../reader
 import ../rules/article { Article }
 
@@ -39,6 +40,7 @@ action start_over() {
   detail = "Every article will go back in the list."
   if await dialog.confirm("Forget what you’ve read?", detail: detail, accept: "Forget it all") {
     reader.start_over()
+    planner.start(10)
   }
 }
 
