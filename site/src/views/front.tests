@@ -95,3 +95,13 @@ test "ten minutes can be planned from the search, and each plan starts afresh" {
   tab.click("Plan my ten minutes")
   expect tab.texts(css("h1")) == ["Your next 10 minutes"] and tab.count(css(".step")) == 2
 }
+
+test "a double click marks one article, though the next slides under the pointer" {
+  tab = open_tab("/")
+  _ = tab.bounding_box(css(".articles"))  // This moves the test to Chromium, which has layout.
+  tab.double_click("Mark read: {wire}")
+  expect tab.texts(css(".read a")) == [wire]
+  tab.click("Mark read: Goodnight, Biscuit")
+  tab.double_click("Mark unread: {wire}")
+  expect tab.texts(css(".read a")) == ["Goodnight, Biscuit"]
+}

@@ -49,7 +49,3 @@ pub view Legend(has_read: Bool = false) {
     if has_read { <span><i class="swatch read"></i>"Read"</span> }
   </p>
 }
-
-// The first half of a double click moves the next article under the pointer, and the second half
-// mustn't mark that one too.
-pub fn is_extra_click(event: PointerEvent) -> Bool { event.click_count > 1 }

@@ -7,7 +7,7 @@ import ../rules/plan
 import ../rules/ranking { Entry }
 import ../rules/sitting { Done }
 import ./annotated { Annotated }
-import ./parts { Byline, Legend, Tally, is_extra_click }
+import ./parts { Byline, Legend, Tally }
 import ./reading
 
 pub view FinishedStep(done: Done) {
@@ -19,7 +19,7 @@ pub view FinishedStep(done: Done) {
       class="ghost icon small"
       aria-label="Mark unread: {article.headline}"
       data-tip="Mark as unread"
-      on.click={if not is_extra_click(event) { reader.mark_unread(article.id) }}
+      on.click={reader.mark_unread(article.id)}
     >
       <Icon name={icons.undo_2}/>
     </button>
@@ -27,21 +27,28 @@ pub view FinishedStep(done: Done) {
 }
 
 pub view CurrentStep(entry: Entry) {
-  fn move_on(event: PointerEvent, has_read: Bool) {
-    if is_extra_click(event) { return }
-    if has_read { planner.finish(entry) } else { planner.skip(entry.article.id) }
-    show_current()
-  }
-
   <li class="step current" id="current" tabindex="-1">
     <Heading entry={entry}/>
     <div class="text">
       <Annotated entry={entry} read={reader.read} link={reading.address}/>
       <footer>
-        <button class="primary" on.click={move_on(event, true)}>
+        <button
+          class="primary"
+          on.click={
+            planner.finish(entry)
+            show_current()
+          }
+        >
           <Icon name={icons.check}/>"Mark read and go on"
         </button>
-        <button on.click={move_on(event, false)}>"Skip it"</button>
+        <button
+          on.click={
+            planner.skip(entry.article.id)
+            show_current()
+          }
+        >
+          "Skip it"
+        </button>
         <Legend/>
       </footer>
     </div>
