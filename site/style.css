@@ -45,6 +45,12 @@ h1 {
   text-wrap: balance;
 }
 
+.standfirst {
+  margin-top: 0.4rem;
+  font: italic 1.15rem / 1.4 var(--serif);
+  color: var(--muted-foreground);
+}
+
 .copy {
   font: 1.19rem / 1.65 var(--serif);
   overflow-wrap: anywhere;

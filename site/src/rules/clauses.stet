@@ -2,6 +2,9 @@
 // on whole clauses, since moving or dropping single words can turn a sentence into its opposite.
 import ./terms { Kind, Term, Word, ends_clause }
 
+// A longer run of clauses is a list, and trying a cut of each would take too long.
+const most_clauses_to_shorten = 12
+
 pub data Clause { terms: List<Term> }
 
 pub fn split(words: [Word]) -> List<Clause> {
@@ -26,6 +29,7 @@ pub fn wordings(parts: [Clause]) -> List<Text> {
 
 // The wordings that are left when one clause is cut for space.
 pub fn shortenings(parts: [Clause]) -> List<Text> {
+  if parts.size > most_clauses_to_shorten { return [] }
   size = parts.sum(part => part.terms.size)
   var found = List<Text>()
   for i, part in parts {

@@ -85,3 +85,8 @@ test "any negation, anywhere in a sentence, is shown" {
   negation = each("not", "NOT", "no", "never,", "(not)", "didn’t", "without", "“nobody”")
   expect are_distinct(report_with(negation, u8(each(0..8))), report.join(" "))
 }
+
+test "a pasted list of thousands of items is still matched" {
+  list = "eggs, ".repeat(3000)
+  expect is_repeat(list, list) and not is_repeat("{list} ham", list)
+}

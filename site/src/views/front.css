@@ -6,12 +6,6 @@
   counter-reset: rank;
 }
 
-.standfirst {
-  margin-top: 0.4rem;
-  font: italic 1.15rem / 1.4 var(--serif);
-  color: var(--muted-foreground);
-}
-
 .front {
   display: grid;
   grid-template: auto 1fr / minmax(0, 1fr) 18.5rem;

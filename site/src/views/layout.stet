@@ -17,6 +17,9 @@ pub view Layout(children: view()) {
         <a href="/reading-list" aria-current={if screen == "reading-list" { "page" }}>
           "Reading list"
         </a>
+        <a href="/try" aria-current={if screen == "try" { "page" }}>
+          "Try to fool it"
+        </a>
       </nav>
     </header>
     <main>children()</main>

@@ -25,19 +25,6 @@ hr {
   margin-block: 1.25rem;
 }
 
-.plain-text {
-  max-width: 40rem;
-  margin-bottom: 1.1rem;
-}
-
-#spotlight {
-  border-radius: 0.2em;
-  outline: 2px solid var(--primary-text);
-  outline-offset: 2px;
-  background: color-mix(in srgb, var(--primary-text) 10%, transparent);
-  scroll-margin-block: 30vh;
-}
-
 footer {
   position: sticky;
   bottom: 0;

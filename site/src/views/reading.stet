@@ -8,6 +8,7 @@ import ../rules/ranking
 import ./annotated { Annotated }
 import ./layout { Layout, Missing }
 import ./parts { Byline, Legend, Tally }
+import ./plain_text { PlainText }
 
 pub fn address(source: Source) -> Href { "/articles/{source.article}?sentence={source.position}" }
 
@@ -49,28 +50,12 @@ view Unread(article: Article) {
   </footer>
 }
 
-// Nothing is dimmed in an article that has been read, so a link always lands on legible text.
 view AlreadyRead(article: Article, spotlight: Int?) {
-  task show_spotlight {
-    run while spotlight is not none
-    restart on spotlight
-
-    Window.focus("spotlight")
-  }
-
   <p class="state">
     <Icon name={icons.check}/>
     if spotlight is none { "You’ve read this." } else { "You saw the outlined sentence here." }
   </p>
   <hr/>
-  for paragraph in article.body.paragraphs {
-    <p class="copy plain-text">
-      for i in paragraph.start..paragraph.end {
-        text = article.body.sentences[i].text
-        if spotlight == i { <span id="spotlight" tabindex="-1">{text}</span> } else { {text} }
-        " "
-      }
-    </p>
-  }
+  <PlainText body={article.body} spotlight={spotlight}/>
   <footer><button on.click={reader.mark_unread(article.id)}>"Mark as unread"</button></footer>
 }

@@ -1,0 +1,112 @@
+// A screen for trying the matcher on any two texts.
+import router
+import ../rules/article { Article, Body }
+import ../rules/novelty { Source }
+import ../rules/ranking
+import ./annotated { Annotated }
+import ./layout { Layout }
+import ./parts { Legend, Tally }
+import ./plain_text { PlainText }
+
+const example_seen = """
+  The zoo was closed on Monday after 12 penguins escaped, police said. The birds, all adults, were last seen near the station.
+  They are a danger to the public. A keeper chased a heron.
+  """
+const example_next = """
+  Police say that the zoo was shut on Monday after twelve penguins escaped. The birds were last seen near the station.
+  They aren’t a danger to the public. A heron chased a keeper.
+  The zoo was closed on Monday after 13 penguins escaped, police said. One has since boarded a train.
+  """
+
+// This is a long article. Every sentence is compared with every other as she types.
+const most_characters = 20_000
+
+var seen_text: Text = example_seen
+var next_text: Text = example_next
+
+live seen = pasted("the first text", @seen_text)
+live next = ranking.assess(pasted("the second text", @next_text), [@seen])
+
+fn pasted(name: Str, text: Str) -> Article {
+  Article { id: name, topic: "", outlet: name, filed: "", headline: "", body: Body(text) }
+}
+
+fn address(source: Source) -> Href { "/try?sentence={source.position}" }
+
+pub view Workbench(sentence: Int? = none) at "/try" in Layout {
+  // The outline was for the text as it stood, so it goes when that's edited.
+  fn forget_spotlight() {
+    if sentence is not none { router.replace("/try") }
+  }
+
+  fn restore_example() {
+    @seen_text = example_seen
+    @next_text = example_next
+    forget_spotlight()
+  }
+
+  <title>"Try to fool it · Only the New Parts"</title>
+  <h1>"Try to fool it."</h1>
+  <p class="standfirst">
+    "Change a number, slip in a “not”, or paste two real articles. Nothing leaves this page."
+  </p>
+  <div class="texts">
+    <label>
+      "Say you’ve read this"
+      <textarea
+        maxlength={most_characters}
+        value={edit @seen_text}
+        on.input={forget_spotlight()}
+      ></textarea>
+    </label>
+    <label>
+      "And then you open this"
+      <textarea maxlength={most_characters} value={edit @next_text}></textarea>
+    </label>
+  </div>
+  <section class="result">
+    <header>
+      <Tally entry={@next}/>
+      <Legend/>
+    </header>
+    if @next.verdicts.is_empty() { <p class="muted">"Write something in the second box."</p> }
+    <Annotated entry={@next} read={[@seen]} link={address}/>
+    if sentence is not none {
+      <h2>"Where you saw it"</h2>
+      <PlainText body={@seen.body} spotlight={sentence}/>
+    }
+  </section>
+  <button
+    disabled={@seen_text == example_seen and @next_text == example_next}
+    on.click={restore_example()}
+  >
+    "Put the example back"
+  </button>
+  <Method/>
+}
+
+view Method() {
+  <div class="method">
+    <section>
+      <h2>"What counts as a repeat"</h2>
+      <p>
+        "The same words in the same order, give or take house style, a clause moved from one end to "
+        "the other, or an aside that’s been cut."
+      </p>
+    </section>
+    <section>
+      <h2>"What never does"</h2>
+      <p>
+        "A sentence with a different number, an added or missing negation, or a word that the "
+        "first didn’t have, apart from a few such as “the” and “also”."
+      </p>
+    </section>
+    <section>
+      <h2>"What it can’t do"</h2>
+      <p>
+        "It compares wording and not meaning, so it shows a true paraphrase as new. It takes each "
+        "sentence alone, and doesn’t know who “she” is."
+      </p>
+    </section>
+  </div>
+}

@@ -1,0 +1,35 @@
+import test_tabs { css, open_tab }
+
+with test_tabs
+
+const first = "Say you’ve read this"
+const second = "And then you open this"
+
+test "the example has one of everything" {
+  tab = open_tab("/try")
+  expect tab.texts(css(".count")) == ["4 new of 6 sentences"]
+  expect tab.texts(css(".note b")) == ["Reversal", "Different wording", "Changed figure"]
+  expect tab.texts(css("mark.changed strong")) == ["aren’t", "13"]
+}
+
+test "a repeat in her own text links to the original, until she edits that" {
+  tab = open_tab("/try")
+  tab.type(first, "It rained. Rates rose to 5%.")
+  tab.type(second, "Rates rose to five per cent. Rates rose to 6%.")
+  expect tab.texts(css("mark.changed")) == ["Rates rose to 6%."]
+  tab.click("Rates rose to five per cent.")
+  expect tab.texts(css("#spotlight")) == ["Rates rose to 5%."]
+  tab.type(first, "It snowed. It thawed.")
+  expect tab.count(css("#spotlight")) == 0 and tab.is_focused(first)
+  expect tab.texts(css(".count")) == ["2 new of 2 sentences"]
+}
+
+test "the boxes can be emptied, and the example put back" {
+  tab = open_tab("/try")
+  expect tab.is_disabled("Put the example back")
+  tab.type(first, "")
+  tab.type(second, " ")
+  expect tab.is_visible("Write something in the second box.")
+  tab.click("Put the example back")
+  expect tab.texts(css(".count")) == ["4 new of 6 sentences"]
+}
