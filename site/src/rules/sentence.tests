@@ -50,7 +50,11 @@ test "an added negation is never a repeat" {
   expect are_distinct(negated, "Ferries are running.")
 }
 
-test "nor is the same negation in another place" {
+test "a negation can be made by dropping a word" {
+  expect are_distinct("There is a little hope.", "There is little hope.")
+}
+
+test "the same negation in another place is never a repeat" {
   expect are_distinct(
     "The road is not open but it is safe.",
     "The road is open but it is not safe.",

@@ -1,7 +1,8 @@
 // The English that the matcher knows. Any word that isn't here is compared by its spelling.
 
-// These carry no news, so adding or dropping one doesn't make a sentence new.
-pub fn is_filler(word: Str) -> Bool { word is "a" | "an" | "the" | "that" | "also" | "meanwhile" }
+// These carry no news, so adding or dropping one doesn't make a sentence new. "A" isn't one,
+// since it can be a number, and it's all that tells "a few" from "few".
+pub fn is_filler(word: Str) -> Bool { word is "the" | "that" | "also" | "meanwhile" }
 
 pub fn is_negation(word: Str) -> Bool {
   word is "no" | "not" | "never" | "none" | "nobody" | "nothing" | "nowhere" | "neither" | "nor"
