@@ -1,7 +1,6 @@
 // Proposes what to read in the time that there is.
 import ./article { Article }
-import ./novelty { new_count }
-import ./ranking { Entry, is_read }
+import ./ranking { Entry, is_accurate, is_read }
 
 // A careful pace, since news is dense with names and figures.
 const words_a_minute = 150
@@ -23,11 +22,8 @@ pub fn seconds_to_read(entry: Entry) -> Int {
     + seconds_to_skim_a_repeat * entry.repeat_count()
 }
 
-// Whether an article is unread, and adds as many sentences as its entry says, and at least one.
 spec fn is_worth_reading(entry: Entry, seen: [Article]) -> Bool {
-  not is_read(entry.article, seen)
-    and entry.new_count() > 0
-    and entry.new_count() == new_count(entry.article, seen)
+  is_accurate(entry, seen) and entry.new_count() > 0 and not is_read(entry.article, seen)
 }
 
 // Each entry is judged as it will be when she reaches it, having read those before it.

@@ -32,13 +32,18 @@ pub fn Entry.highlight(self) -> Int? {
   @verdicts.find_where(verdict => verdict.is_new())
 }
 
+// Whether an entry's count is right, and each of its repeats leads to a sentence that she has read.
+pub spec fn is_accurate(entry: Entry, read: [Article]) -> Bool {
+  sentences = entry.article.body.sentences
+  entry.verdicts.size == sentences.size
+    and entry.new_count() == novelty.new_count(entry.article, read)
+    and every i, verdict in entry.verdicts {
+      if verdict is :repeat(source) { novelty.is_original(source, sentences[i], read) }
+    }
+}
+
 pub fn assess(article: Article, read: [Article]) -> Entry {
-  claim result.article == article
-  claim result.verdicts.size == article.body.sentences.size
-  claim result.new_count() == novelty.new_count(article, read)
-  claim every i, verdict in result.verdicts {
-    if verdict is :repeat(source) { novelty.is_original(source, article.body.sentences[i], read) }
-  }
+  claim result.article == article and is_accurate(result, read)
 
   Entry {
     article,
@@ -61,13 +66,11 @@ pub fn rank(articles: [Article], read: [Article]) -> Ranking {
     }
   }
 
-  claim every entry in result.hidden { novelty.new_count(entry.article, read) == 0 }
   claim every entry in result.listed {
-    not is_read(entry.article, read)
-      and entry.new_count() > 0
-      and entry.new_count() == novelty.new_count(entry.article, read)
+    is_accurate(entry, read) and entry.new_count() > 0 and not is_read(entry.article, read)
   }
 
+  claim every entry in result.hidden { is_accurate(entry, read) and entry.new_count() == 0 }
   claim every i in 1..result.listed.size {
     result.listed[i - 1].score() >= result.listed[i].score()
   }
