@@ -22,6 +22,7 @@
   --repeat-text: light-dark(#767065, #918a7e);
 }
 
+html,
 body {
   background: var(--paper);
 }

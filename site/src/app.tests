@@ -20,3 +20,14 @@ test "an unknown address leads back to the list" {
   tab.click("Back to the list")
   expect tab.count(css(".entry")) == 75
 }
+
+test "every screen fits a small phone" {
+  tab = open_tab("/")
+  tab.resize(320, 700)
+  tab.click("Mark read: {wire}")
+  for address in ["/", "/reading-list", "/try", "/articles/kestrel-bridge-evening-signal"] {
+    tab.visit(address)
+    expect tab.count(css("mark.changed")) > 0
+    expect not tab.overflows_horizontally(css("html"))
+  }
+}

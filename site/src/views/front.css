@@ -45,4 +45,20 @@
   .front {
     display: block;
   }
+
+  .offer {
+    display: flex;
+    flex-wrap: wrap;
+    align-items: center;
+    justify-content: space-between;
+    padding: 0.7rem 0.75rem;
+  }
+
+  .offer h2 {
+    font-size: 1.15rem;
+  }
+
+  .offer p {
+    display: none;
+  }
 }

@@ -55,7 +55,9 @@ view Offer() {
 
   <section class="offer">
     <h2>"Got ten minutes?"</h2>
-    <p>"Get a short list that covers the most ground, with the repeats dimmed as you go."</p>
+    <p>
+      "Get a short list in which every article adds something, with the repeats dimmed as you go."
+    </p>
     <button class="primary" on.click={plan()}>"Plan my ten minutes"</button>
   </section>
 }

@@ -9,6 +9,10 @@ b {
   color: var(--foreground);
 }
 
+.excerpt {
+  font: 1.02rem / 1.55 var(--serif);
+}
+
 .tally {
   display: flex;
   flex-wrap: wrap;

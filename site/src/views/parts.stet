@@ -14,6 +14,14 @@ pub fn tone(verdict: Verdict) -> Literal {
   if verdict.is_correction() { "changed" } else { "fresh" }
 }
 
+pub view Excerpt(entry: Entry) {
+  i = entry.highlight() else return
+
+  <p class="excerpt">
+    <mark class={tone(entry.verdicts[i])}>{entry.article.body.sentences[i].text}</mark>
+  </p>
+}
+
 // A bar with a piece for each sentence, and the same in words.
 pub view Tally(entry: Entry) {
   figures = entry.change_count(:figure)

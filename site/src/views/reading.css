@@ -31,6 +31,7 @@ footer {
   display: flex;
   flex-wrap: wrap;
   align-items: center;
+  justify-content: space-between;
   gap: 0.6rem 1.5rem;
   padding-block: 0.9rem;
   border-top: 1px solid var(--border);

@@ -1,4 +1,5 @@
 // The screen for one article.
+import browser
 import icons { Icon }
 import router
 import ../reader
@@ -46,7 +47,7 @@ view Unread(article: Article) {
   <Annotated entry={@entry} read={reader.read} link={address}/>
   <footer>
     <button class="primary" on.click={finish()}><Icon name={icons.check}/>"Mark as read"</button>
-    <Legend/>
+    <div class="wide-only"><Legend/></div>
   </footer>
 }
 
@@ -57,5 +58,12 @@ view AlreadyRead(article: Article, spotlight: Int?) {
   </p>
   <hr/>
   <PlainText body={article.body} spotlight={spotlight}/>
-  <footer><button on.click={reader.mark_unread(article.id)}>"Mark as unread"</button></footer>
+  <footer>
+    if spotlight is not none and router.arrival == :pushed {
+      <button class="primary" on.click={browser.window.history.back()}>
+        "Back to where you were"
+      </button>
+    }
+    <button on.click={reader.mark_unread(article.id)}>"Mark as unread"</button>
+  </footer>
 }

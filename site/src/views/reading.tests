@@ -43,7 +43,7 @@ test "a dimmed sentence leads to the one that she saw, and Back returns" {
   tab.click(dimmed)
   expect tab.texts(css("h1")) == [wire]
   expect tab.texts(css("#spotlight")) == [seen] and tab.is_focused(css("#spotlight"))
-  tab.back()
+  tab.click("Back to where you were")
   expect tab.texts(css(".count")) == ["0 new of 7 sentences"]
 }
 

@@ -13,6 +13,8 @@ test "the times and totals are as counted by hand" {
     == ["6 new of 6 sentences", "3 new of 5 sentences", "2 new of 5 sentences"]
   expect tab.texts(css(".totals"))
     == ["3 articles to go, in 2 min 24 s: 11 new sentences to read, and 5 repeats to skip."]
+  expect tab.texts(css(".later mark.changed"))
+    == ["The sale does not include the club’s ground at Anchor Park."]
   tab.click("2 min")
   expect tab.texts(css("h1")) == ["Your next 2 minutes"]
   tab.click(next)

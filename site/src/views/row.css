@@ -33,10 +33,6 @@ h2 a:hover {
   text-decoration: underline;
 }
 
-.excerpt {
-  font: 1.02rem / 1.55 var(--serif);
-}
-
 @media (width < 40rem) {
   .entry {
     grid-template-columns: 1.6rem minmax(0, 1fr);

@@ -2,7 +2,7 @@
 import icons { Icon }
 import ../reader
 import ../rules/ranking { Entry }
-import ./parts { Byline, Tally, tone }
+import ./parts { Byline, Excerpt, Tally }
 
 pub view Row(entry: Entry) {
   article = entry.article
@@ -11,11 +11,7 @@ pub view Row(entry: Entry) {
     <div class="summary">
       <Byline article={article}/>
       <h2><a href="/articles/{article.id}">{article.headline}</a></h2>
-      if entry.highlight() is some(i) {
-        <p class="excerpt">
-          <mark class={tone(entry.verdicts[i])}>{article.body.sentences[i].text}</mark>
-        </p>
-      }
+      <Excerpt entry={entry}/>
       <Tally entry={entry}/>
     </div>
     <button

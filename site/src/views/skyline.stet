@@ -30,7 +30,7 @@ pub view Skyline(articles: [Article], ranked: Ranking) {
       }
     </div>
     <figcaption>
-      <span>"One column per article, in the order filed. One block per sentence."</span>
+      <span>"A column per article, and a block per sentence."</span>
       <Legend has_read={true}/>
     </figcaption>
   </figure>

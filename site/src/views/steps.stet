@@ -7,7 +7,7 @@ import ../rules/plan
 import ../rules/ranking { Entry }
 import ../rules/sitting { Done }
 import ./annotated { Annotated }
-import ./parts { Byline, Legend, Tally }
+import ./parts { Byline, Excerpt, Legend, Tally }
 import ./reading
 
 pub view FinishedStep(done: Done) {
@@ -61,13 +61,14 @@ fn show_current() {
 }
 
 pub view LaterStep(entry: Entry) {
-  <li class="step later"><Heading entry={entry}/></li>
+  <li class="step later"><Heading entry={entry} has_excerpt={true}/></li>
 }
 
-view Heading(entry: Entry) {
+view Heading(entry: Entry, has_excerpt: Bool = false) {
   <div class="heading">
     <Byline article={entry.article}/>
     <h2>{entry.article.headline}</h2>
+    if has_excerpt { <Excerpt entry={entry}/> }
     <Tally entry={entry}/>
   </div>
   <span class="time">{duration(plan.seconds_to_read(entry))}</span>
