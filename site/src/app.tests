@@ -1,4 +1,4 @@
-import test_tabs { css, open_tab }
+import test_tabs { BrowserTab, css, open_tab }
 
 with test_tabs
 
@@ -30,4 +30,54 @@ test "every screen fits a small phone" {
     expect tab.count(css("mark.changed")) > 0
     expect not tab.overflows_horizontally(css("html"))
   }
+}
+
+test "every dimmed sentence in an article leads to its original, among several that were read" {
+  tab = open_tab("/")
+  for headline in ["Goodnight, Biscuit", wire, "Bridge will stay shut into next week"] {
+    tab.click("Mark read: {headline}")
+  }
+
+  tab.click("The bridge: your bedtime briefing")
+  originals = tab.texts(css("a.repeat")).map(dimmed => {
+    tab.click(dimmed)
+    original = (tab.texts(css("h1"))[0], copy tab.texts(css("#spotlight"))[0].first_bytes(26))
+    tab.back()
+    original
+  })
+
+  expect originals == [
+    (wire, "The Kestrel Bridge, Port A"),
+    ("Bridge will stay shut into next week", "The bridge is not expected"),
+    ("Bridge will stay shut into next week", "Repairs are likely to cost"),
+  ]
+}
+
+// Each listed article's count of new sentences, by its headline.
+fn counts(tab: BrowserTab) -> Map<Text, Int> {
+  numbers = tab.texts(css(".entry .count b")).map(it => it.cut(' ').0.to_int() else panic("{it}"))
+  var found = Map<Text, Int>()
+  for i, headline in tab.texts(css(".entry h2")) { found[headline] = numbers[i] }
+  found
+}
+
+test "no count on the page ever rises, all the way to the end of the day" {
+  set_time_limit(120s)
+  takes_last = each(false, true)
+  tab = open_tab("/")
+  var before = counts(tab)
+  while not before.is_empty() {
+    tab.click("Mark read: {before.keys()[if takes_last { before.size - 1 } else { 0 }]}")
+    after = counts(tab)
+    expect after.size < before.size
+    expect after.all((headline, count) => count <= (before.get(headline) else 0))
+    before = after
+  }
+
+  expect tab.texts(css("h1")) == ["You’re all caught up."]
+}
+
+test "clicking and typing at random breaks nothing" {
+  set_time_limit(120s)
+  open_tab(each("/", "/reading-list", "/try")).run_random_steps(60)
 }

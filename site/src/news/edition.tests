@@ -37,3 +37,24 @@ test "the wire report leaves twelve outlets with nothing to add on the bridge" {
     "The Lookout",
   ]
 }
+
+// The label of the fact that a sentence was written to state. An outlet's own sentence is its own
+// fact.
+fn fact_of(sentence: Sentence, labels: Map<Text, Text>) -> Text {
+  label = labels.get(sentence.text) else return sentence.text
+  label.cut('.').0
+}
+
+test "across the whole day, no sentence repeats one that states another fact" {
+  var labels = Map<Text, Text>()
+  for i, file in files {
+    for label, text in story.shared_copy(file) { labels[text] = "{i} {label}" }
+  }
+
+  sentences = load().flat_map(article => article.body.sentences)
+  for sentence in sentences {
+    for other in sentences {
+      if sentence.repeats(other) { expect fact_of(sentence, labels) == fact_of(other, labels) }
+    }
+  }
+}
