@@ -13,6 +13,7 @@ const cracks = Source { article: "wire", position: 1 }
 test "everything is fresh until something has been read" {
   expect verdict("The bridge is closed to traffic.", []) == :fresh
   expect verdict("A whale has been seen in the river.", [wire()]) == :fresh
+  expect verdict("Divers found 3 bicycles in the river.", [wire()]) == :fresh
 }
 
 test "a repeat leads to the first place that she saw it" {

@@ -20,6 +20,16 @@ test "cutting an aside makes a repeat, but adding one doesn't" {
   expect not is_repeat(long, short)
 }
 
+test "a clause can move either way in a sentence that has several" {
+  seen = "After dark police closed the road near the weir."
+  expect is_repeat("Police closed the road, near the weir, after dark.", seen)
+  expect is_repeat("Near the weir, after dark, police closed the road.", seen)
+}
+
+test "the main part of a sentence isn't an aside" {
+  expect are_distinct("Residents are wrong to think, it is unsafe.", "It is unsafe.")
+}
+
 test "a changed number is never a repeat" {
   expect are_distinct("Engineers found 14 cracks.", "Engineers found 23 cracks.")
   expect are_distinct("Engineers found two cracks.", "Engineers found three cracks.")

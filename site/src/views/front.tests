@@ -105,3 +105,14 @@ test "a double click marks one article, though the next slides under the pointer
   tab.double_click("Mark unread: {wire}")
   expect tab.texts(css(".read a")) == ["Goodnight, Biscuit"]
 }
+
+test "starting over forgets the reading list too" {
+  tab = open_tab("/reading-list")
+  tab.click("Skip it")
+  tab.click("Mark read and go on")
+  tab.click("News")
+  tab.click("Start over")
+  tab.click("Forget it all")
+  tab.click("Reading list")
+  expect tab.texts(css(".current h2")) == [wire]
+}
