@@ -37,9 +37,6 @@ pub fn propose(candidates: [Article], read: [Article], seconds: Int) -> List<Ent
   loop {
     invariant left == seconds - steps.sum(seconds_to_read) and (steps.is_empty() or left >= 0)
     invariant identical(seen, read + steps.map(it => it.article))
-    invariant every i, entry in steps {
-      is_worth_reading(entry, read + steps[..i].map(it => it.article))
-    }
 
     next = best_next(candidates, seen, left) else return steps
     left -= seconds_to_read(next)

@@ -76,7 +76,14 @@ pub fn rank(articles: [Article], read: [Article]) -> Ranking {
   }
 
   var listed = List<Entry>(), hidden = List<Entry>()
-  for article in articles {
+  for at, article in articles {
+    // Each article so far that has news is listed. Saying so here keeps the proof quick.
+    invariant every done in articles[..at] {
+      if not is_read(done, read) and novelty.new_count(done, read) > 0 {
+        any entry in listed { entry.article == done }
+      }
+    }
+
     if is_read(article, read) { continue }
     entry = assess(article, read)
     if entry.new_count() > 0 { listed.push(entry) } else { hidden.push(entry) }
