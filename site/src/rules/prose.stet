@@ -3,9 +3,9 @@ import ./sentence { Sentence }
 
 const closing = ascii_set("\"')]")
 
-// Each line that isn't blank is a paragraph.
+// Each line that has a word in it is a paragraph.
 pub fn paragraphs(text: Str) -> List<List<Sentence>> {
-  text.lines().filter(line => not line.is_blank()).map(sentences)
+  text.split_text("\n").map(sentences).filter(paragraph => not paragraph.is_empty())
 }
 
 fn sentences(paragraph: Str) -> List<Sentence> {

@@ -17,3 +17,8 @@ test "no word is lost" (text: Text) {
   kept = split(text).map(paragraph => paragraph.join(" ")).join(" ")
   expect kept.words().list() == text.words().list()
 }
+
+test "invisible characters from a paste are kept, and don't make a sentence new" {
+  expect split("\u{feff}") == [["\u{feff}"]]
+  expect paragraphs("\u{feff}It cost £4\u{a0}million.\r\n")[0][0].repeats(Sentence("It cost £4m."))
+}

@@ -38,6 +38,8 @@ fn plain_spelling(written: Str) -> Text {
     .replace("“", "\"")
     .replace("”", "\"")
     .replace("—", " ")
+    .replace("\u{a0}", " ")
+    .replace("\u{feff}", "")
 }
 
 fn spelled_out(word: Str) -> Text {
