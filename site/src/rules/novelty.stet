@@ -3,8 +3,9 @@ import ./article { Article }
 import ./change { Change }
 import ./sentence { Sentence }
 
-// A sentence of an article that has been read.
-pub data Source { article: Text, position: Int }
+// A sentence of an article that has been read. Only this file can make one, so a screen can't pass
+// on one that's been altered.
+pub type Source { pub readonly article: Text, pub readonly position: Int }
 
 // Only a repeat is dimmed, and there's no way to write one without the sentence that it repeats.
 pub type Verdict = fresh | revised(Source, Change) | repeat(Source)

@@ -1,4 +1,6 @@
 import test_tabs { css, open_tab }
+import ../news/edition
+import ./audit { audit_article, by_headline }
 
 with test_tabs
 
@@ -45,6 +47,27 @@ test "a dimmed sentence leads to the one that she saw, and Back returns" {
   expect tab.texts(css("#spotlight")) == [seen] and tab.is_focused(css("#spotlight"))
   tab.click("Back to where you were")
   expect tab.texts(css(".count")) == ["0 new of 7 sentences"]
+}
+
+test "every article dims just what she has seen, and its links land on that" {
+  set_time_limit(120s)
+  headlines: List<Text> = [
+    "Rovers deal: the key points",
+    update,
+    "Whale is healthy and feeding, say rescuers",
+    "Bridge closure: what we know so far",
+  ]
+  read = by_headline(headlines)
+  tab = open_tab("/")
+  for headline in headlines { tab.click("Mark read: {headline}") }
+  var dimmed = 0
+  for article in edition.load() {
+    if read.has(article) { continue }
+    tab.visit("/articles/{article.id}")
+    dimmed += audit_article(tab, article, read)
+  }
+
+  expect dimmed > 100
 }
 
 test "an older article's figures are shown, and are said to be older" {

@@ -1,4 +1,5 @@
 import test_tabs { css, open_tab }
+import ./audit { audit_article, by_headline }
 
 with test_tabs
 
@@ -50,6 +51,30 @@ test "nothing is dimmed until she has read what it repeats" {
   expect tab.count(css("a.repeat")) == 2
   tab.click("Mark unread: {wire}")
   expect tab.texts(css(".current h2")) == [wire] and tab.count(css("a.repeat")) == 0
+}
+
+test "every link in the reading list lands on the sentence that she saw, all day long" {
+  set_time_limit(120s)
+  tab = open_tab("/reading-list")
+  var headlines = List<Text>(), dimmed = 0
+  loop {
+    if tab.is_visible("Plan another ten minutes") { tab.click("Plan another ten minutes") }
+    [headline] = tab.texts(css(".current h2")) else break
+    dimmed += audit_article(tab, by_headline([headline])[0], by_headline(headlines))
+    tab.click(next)
+    headlines.push(headline)
+  }
+
+  expect headlines.size > 20 and dimmed > 60
+}
+
+test "a link in the reading list can lead to an article that the search leaves out" {
+  tab = open_tab("/")
+  tab.click("Mark read: {wire}")
+  tab.type("Search the day’s news", "maternity")
+  tab.click("Reading list")
+  articles = by_headline([wire, "Rovers’ youngest owner is six days old"])
+  expect audit_article(tab, articles[1], articles[..1]) == 3
 }
 
 test "a skipped article doesn't count as seen, and can be brought back" {

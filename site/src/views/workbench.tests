@@ -24,6 +24,20 @@ test "a repeat in her own text links to the original, until she edits that" {
   expect tab.texts(css(".count")) == ["2 new of 2 sentences"]
 }
 
+test "each repeat links to its own original, in whichever paragraph that is" {
+  (dimmed, original) = each(
+    ("It rained.", "It rained."),
+    ("Rates rose to five per cent.", "Rates rose to 5%."),
+    ("Rates rose to six per cent.", "Rates rose to 6%."),
+    ("The road was shut.", "The road was closed."),
+  )
+  tab = open_tab("/try")
+  tab.type(first, "It rained. Rates rose to 5%.\n\nRates rose to 6%. The road was closed.")
+  tab.type(second, "It snowed. {dimmed}")
+  tab.click(dimmed)
+  expect tab.texts(css("#spotlight")) == [original]
+}
+
 test "the boxes can be emptied, and the example put back" {
   tab = open_tab("/try")
   expect tab.is_disabled("Put the example back")
