@@ -1,8 +1,16 @@
 import ./article { Article, Body }
+import ./ranking
 
 pub fn sample(id: Str, text: Str, filed: Str = "09:00", topic: Str = "Bridge") -> Article {
   Article { id, topic, outlet: "The {id}", filed, headline: "News from {id}", body: Body(text) }
 }
+
+// Whether all of `text` is dimmed for someone who has read `seen`, however the two are split.
+pub fn is_hidden(text: Str, seen: Str) -> Bool {
+  ranking.assess(sample("next", text), [sample("seen", seen)]).new_count() == 0
+}
+
+pub fn are_both_shown(a: Str, b: Str) -> Bool { not is_hidden(a, b) and not is_hidden(b, a) }
 
 // Generated articles are built from these few parts, so that their sentences often nearly match.
 pub type Subject = bridge | tunnel

@@ -1,5 +1,6 @@
 // Turns a written word into the terms that sentences are compared by.
 import unicode
+import ./house_style
 import ./vocabulary
 
 pub type Kind = word | figure | negation | hedge
@@ -10,15 +11,18 @@ pub data Word { written: Text, terms: List<Term> }
 // a full stop at the start, which may be a decimal point.
 const opening = ascii_set("\"'([")
 const closing = ascii_set("\"')].,;:!?")
+const digits = ascii_set("0123456789")
 
 // A word can have no terms, as "the" does, or several, as "isn't" and "£4m" do.
 pub fn terms_of(written: Str) -> List<Term> {
   var terms = List<Term>()
-  for piece in plain_spelling(written).words() {
+  for piece in plain_spelling(with_minus_sign(written)).words() {
     bare = piece.trim_start_chars(opening).trim_end_chars(closing)
     for word in spelled_out(bare).words() {
       if classify(word) is some(term) { terms.push(term) }
     }
+
+    if feet_or_inches(piece) is some(mark) { terms.push(Term { text: mark, kind: :hedge }) }
   }
 
   if written.has('?') { terms.push(Term { text: "?", kind: :hedge }) }
@@ -42,6 +46,21 @@ fn plain_spelling(written: Str) -> Text {
     .replace("\u{feff}", "")
 }
 
+// A dash at the front of a figure may be its sign.
+fn with_minus_sign(written: Str) -> Text {
+  (before, some(after)) = written.cut_text("—") else return written
+  is_sign = has_digit(after) and plain_spelling(before).trim_start_chars(opening).is_empty()
+  if is_sign { "{before}−{after}" } else { written }
+}
+
+// A quote straight after a digit may be its unit, as in 6' and 6".
+fn feet_or_inches(piece: Str) -> Str? {
+  bare = piece.trim_end_chars(closing)
+  if not (try bare.bytes.last()).is_digit() { return none }
+  mark = piece[bare.size..].first_bytes(1)
+  if mark is "'" | "\"" { mark } else { none }
+}
+
 fn spelled_out(word: Str) -> Text {
   if has_digit(word) { return figure_spelled_out(word) }
   usual = vocabulary.usual_form(word)
@@ -49,6 +68,9 @@ fn spelled_out(word: Str) -> Text {
 }
 
 fn figure_spelled_out(written: Str) -> Text {
+  spec joined = without_separators(written)
+  claim result == joined or house_style.is_written_out(joined, result)
+
   figure = without_separators(written)
   if figure.strip_suffix("%") is some(number) { return "{number} per cent" }
 
@@ -61,10 +83,15 @@ fn figure_spelled_out(written: Str) -> Text {
   figure
 }
 
-// Takes the commas out of "38,000", but leaves one that could be a decimal point, as in "1,5".
+// Takes the commas out of "38,000", but leaves one that could be a decimal point, as in "1,5"
+// or "1234,567".
 fn without_separators(figure: Str) -> Text {
   groups = figure.split_text(",")
-  are_thousands = groups[1..].all(group => group.bytes.skip(0, ascii_set("0123456789")) == 3)
+  are_thousands = groups[1..].all(group => group.bytes.skip(0, digits) == 3)
+    and groups[..groups.size - 1].all(group => {
+      1 <= group.size - group.trim_end_chars(digits).size <= 3 and not group.has('.')
+    })
+
   if are_thousands { groups.join("") } else { figure }
 }
 
@@ -78,6 +105,14 @@ fn classify(word: Str) -> Term? {
   }
 
   claim if vocabulary.is_negation(word) { result == Term { text: word, kind: :negation } }
+
+  // A word keeps its spelling, unless it names a number. Then it becomes that number and no other.
+  claim if result is some(term) {
+    match house_style.number_named(word) {
+      some(number) => term == Term { text: "{number}", kind: :figure }
+      none => term.text == word
+    }
+  }
 
   if has_digit(word) { return Term { text: word, kind: :figure } }
   if vocabulary.is_negation(word) { return Term { text: word, kind: :negation } }

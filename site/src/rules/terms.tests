@@ -22,6 +22,46 @@ test "whatever changes a figure's value is kept" {
   expect texts("({figure}),") == [figure]
 }
 
+// The characters that make no difference when they're put in place of the "_" in `frame`, apart
+// from spaces and invisible ones.
+fn ignored_in(frame: Str) -> Text {
+  plain = terms_of(frame.replace("_", ""))
+  var ignored = ""
+  for code in 0..0x3100 {
+    mark = Char.of(u32(code)) else continue
+    if mark.is_space() or mark == '\u{a0}' { continue }
+    if terms_of(frame.replace("_", "{mark}")) == plain { ignored.push_char(mark) }
+  }
+
+  ignored
+}
+
+test "only quotes, brackets and stops come off a figure" {
+  expect ignored_in("_12") == "\"'([‘’“”"
+  expect ignored_in("1_2") == ""
+  expect ignored_in("12_") == "!),.:;]—"
+}
+
+test "a unit stays as it's written, apart from a sum's m and bn" {
+  letters = "abcdefghijklmnopqrstuvwxyz".char_list()
+  sign = each("", "£", "$", "€", "¥")
+  for first in letters {
+    for unit in ["{first}"] + letters.map(second => "{first}{second}") {
+      is_scale = sign is "£" | "$" | "€" and (unit.ends_with("m") or unit == "bn")
+      if not is_scale { expect texts("{sign}4{unit}") == ["{sign}4{unit}"] }
+    }
+  }
+}
+
+test "a comma only comes out of a figure where it has to be marking thousands" {
+  whole = "1234"[..each(0..=4)]
+  middle = each("", ",56", ",567", ",5678", ".567")
+  last = "8901"[..each(1..=4)]
+  figure = "{whole}{middle},{last}{each("", ".5")}"
+  marks_thousands = 1 <= whole.size <= 3 and middle is "" | ",567" and last.size == 3
+  expect texts(figure) == [if marks_thousands { figure.replace(",", "") } else { figure }]
+}
+
 test "different numbers never get the same terms" (a: Int, b: Int) {
   expect (terms_of(a.with_commas()) == terms_of("{b}")) == (a == b)
 }

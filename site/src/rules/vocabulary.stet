@@ -1,4 +1,5 @@
 // The English that the matcher knows. Any word that isn't here is compared by its spelling.
+import ./house_style
 
 // These carry no news, so adding or dropping one doesn't make a sentence new. "A" isn't one,
 // since it can be a number, and it's all that tells "a few" from "few".
@@ -34,6 +35,8 @@ const tens: List<Text> = [
 
 // Reads a number from "zero" to "ninety-nine".
 pub fn spelled_number(word: Str) -> Int? {
+  claim result == house_style.number_named(word)
+
   if small_numbers.find(word) is some(number) { return number }
   (first, rest) = word.cut('-')
   round = 20 + 10 * (try tens.find(first))
