@@ -55,3 +55,36 @@ pub spec fn is_written_out(short: Str, long: Str) -> Bool {
 spec fn swaps_ending(word: Str, ending: Str, other: Str, other_ending: Str) -> Bool {
   word.strip_suffix(ending) is some(stem) and other == "{stem}{other_ending}"
 }
+
+pub spec fn is_dropped(word: Str) -> Bool { word is "the" | "that" | "also" | "meanwhile" }
+
+// Whether `word` may be read as `usual`, which is another word or several.
+pub spec fn is_synonym(word: Str, usual: Str) -> Bool {
+  match usual {
+    "about" => word is "approximately" | "around" | "roughly"
+    "began" => word == "started"
+    "bought" => word == "purchased"
+    "closed" => word == "shut"
+    "found" => word == "discovered"
+    "homes" => word == "households"
+    "per cent" => word == "percent"
+    "said" => word is "say" | "says" | "stated"
+    "told" => word == "advised"
+    "until" => word == "till"
+    "while" => word == "whilst"
+    else => false
+  }
+}
+
+// Whether a word has a "not" folded into it.
+pub spec fn is_contraction(word: Str) -> Bool { word == "cannot" or word.ends_with("n't") }
+
+// The verb that's left when the "not" is taken out of a contraction.
+pub spec fn verb_of(contraction: Str) -> Str {
+  match contraction {
+    "cannot" | "can't" => "can"
+    "shan't" => "shall"
+    "won't" => "will"
+    else => contraction.trim_suffix("n't")
+  }
+}

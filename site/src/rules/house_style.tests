@@ -1,5 +1,5 @@
 // These start from the written text, and try to get two things that differ read as the same.
-import ./samples { is_hidden }
+import ./samples { are_both_shown }
 import ./sentence { Sentence }
 
 // Each line of `key` has the ways to write one thing, with " = " between them. Put in place of the
@@ -77,5 +77,55 @@ test "a mark that changes a figure is never lost" {
     ("It cost 1234,567 euros.", "It cost 1,234,567 euros."),
     ("It cost 1.234,567 euros.", "It cost 1.234567 euros."),
   )
-  expect not is_hidden(changed, seen) and not is_hidden(seen, changed)
+  expect are_both_shown(changed, seen)
+}
+
+test "a contraction is its verb and a \"not\", and never the verb alone" {
+  regular = "is are was were has have had do does did could should would might must need ought dare"
+  var key = "can\ncan't = cannot = can not\nwill\nwon't = will not\nshall\nshan't = shall not"
+  for verb in regular.words() { key.add("\n{verb}\n{verb}n't = {verb} not") }
+  written = key.replace("'", each("'", "’"))
+  expect_answer_key(each(written, written.upper_ascii()), "We _ reopen.")
+}
+
+test "a word that turns or weakens a sentence is never dropped, or taken for another" {
+  turns = """
+    no not never none nobody nothing nowhere neither nor without barely hardly scarcely seldom
+    rarely almost nearly only just even still yet already again once formerly supposedly apparently
+    allegedly reportedly possibly probably perhaps maybe partly mostly less least more most over
+    under too very quite so far few little a any but except unless if until against off non nope
+    unlikely falsely wrongly
+    """
+  frame = each("_ the bridge is safe.", "The bridge is _ safe.", "The bridge is safe _.")
+  expect_answer_key("the\n{turns.words().list().join("\n")}", frame)
+}
+
+test "house style makes only synonyms the same, and never a word and its opposite" {
+  key = """
+    said = says = say = stated
+    denied
+    claimed
+    closed = shut
+    open
+    opened
+    about = around = roughly = approximately
+    exactly
+    above
+    below
+    found = discovered
+    lost
+    began = started
+    stopped
+    bought = purchased
+    sold
+    told = advised
+    banned
+    homes = households
+    people
+    while = whilst
+    until = till
+    before
+    after
+    """
+  expect_answer_key(key, "It was _ there.")
 }

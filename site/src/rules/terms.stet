@@ -62,6 +62,15 @@ fn feet_or_inches(piece: Str) -> Str? {
 }
 
 fn spelled_out(word: Str) -> Text {
+  // A contraction always keeps its "not", and any other word can only become a listed synonym.
+  claim if has_digit(word) {
+    result == figure_spelled_out(word)
+  } else if house_style.is_contraction(word) {
+    result == "{house_style.verb_of(word)} not"
+  } else {
+    result == word or house_style.is_synonym(word, result)
+  }
+
   if has_digit(word) { return figure_spelled_out(word) }
   usual = vocabulary.usual_form(word)
   if usual.strip_suffix("n't") is some(verb) { "{verb} not" } else { usual }
@@ -105,6 +114,8 @@ fn classify(word: Str) -> Term? {
   }
 
   claim if vocabulary.is_negation(word) { result == Term { text: word, kind: :negation } }
+
+  claim (result is none) == house_style.is_dropped(word)
 
   // A word keeps its spelling, unless it names a number. Then it becomes that number and no other.
   claim if result is some(term) {

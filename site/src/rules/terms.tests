@@ -42,6 +42,26 @@ test "only quotes, brackets and stops come off a figure" {
   expect ignored_in("12_") == "!),.:;]—"
 }
 
+test "only quotes, brackets and stops come off a word" {
+  expect ignored_in("_safe") == "\"'([—‘’“”"
+  expect ignored_in("sa_fe") == ""
+  expect ignored_in("safe_") == "!\"'),.:;]—‘’“”"
+}
+
+test "a word keeps what's on its front or its end" {
+  start =
+    each("", "un", "in", "im", "il", "ir", "dis", "non", "non-", "no-", "not-", "anti-", "ex-")
+  for stem in ["safe", "closed", "said", "the", "sixty"] {
+    for end in [
+      "s", "'s", "less", "-free", "ly", "ish", "-odd", "-plus", "ed", "ing", "'d", "'ll",
+    ] {
+      expect texts("{start}{stem}{end}") == ["{start}{stem}{end}"]
+    }
+
+    if not start.is_empty() { expect texts("{start}{stem}") == ["{start}{stem}"] }
+  }
+}
+
 test "a unit stays as it's written, apart from a sum's m and bn" {
   letters = "abcdefghijklmnopqrstuvwxyz".char_list()
   sign = each("", "£", "$", "€", "¥")
@@ -71,6 +91,19 @@ test "a negation is found inside a contraction or beside a dash" {
   expect texts("Won't") == ["will", "not"]
   expect kinds("cannot") == [:word, :negation]
   expect kinds("open—not") == [:word, :negation]
+}
+
+test "the words that the rules treat with care are known for what they are" {
+  (words, kind) = each(
+    ("no not never none nobody nothing nowhere neither nor without", Kind.negation),
+    ("deny denies denied", Kind.negation),
+    ("hundred thousand million billion trillion hundreds thousands millions billions", Kind.figure),
+    ("dozen dozens half quarter twice double triple", Kind.figure),
+    ("first second third fourth fifth sixth seventh eighth ninth tenth", Kind.figure),
+    ("if unless may might could perhaps possibly allegedly reportedly", Kind.hedge),
+    ("claim claims claimed", Kind.hedge),
+  )
+  for word in words.words() { expect terms_of(word) == [Term { text: word, kind }] }
 }
 
 test "a question mark is a hedge" { expect kinds("safe?") == [:word, :hedge] }
