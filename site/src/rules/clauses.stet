@@ -1,6 +1,6 @@
 // The ways in which a desk can rearrange a sentence without changing what it says. They all work
 // on whole clauses, since moving or dropping single words can turn a sentence into its opposite.
-import ./terms { Kind, Term, Word, ends_clause }
+import ./terms { Term, Word, ends_clause }
 
 // A longer run of clauses is a list, and trying a cut of each would take too long.
 const most_clauses_to_shorten = 12
@@ -40,11 +40,6 @@ pub fn shortenings(parts: [Clause]) -> List<Text> {
   found
 }
 
-fn joined(parts: [Clause]) -> Text { parts.map(wording).join(" ") }
-
-fn wording(part: Clause) -> Text {
-  text = part.terms.map(term => term.text).join(" ")
-
-  // The comma is all that tells "No, ferries are running" from "No ferries are running".
-  if part.terms.last()?.kind == Kind.negation { "{text}," } else { text }
+fn joined(parts: [Clause]) -> Text {
+  parts.flat_map(part => part.terms).map(term => term.text).join(" ")
 }

@@ -1,6 +1,6 @@
 // A sentence, and the rule for when one repeats another.
 import ./clauses
-import ./terms { Kind, Term, Word, terms_of }
+import ./terms { Kind, Term, Word, words_of }
 
 pub type Sentence {
   pub readonly text: Text,
@@ -18,7 +18,7 @@ pub type Sentence {
   claim not @wordings.is_empty()
 
 pub fn Sentence.new(text: Str) -> Sentence {
-  words = text.words().list().map(written => Word { written, terms: terms_of(written) })
+  words = words_of(text)
   all_terms = words.flat_map(word => word.terms)
   parts = clauses.split(words)
   Sentence {

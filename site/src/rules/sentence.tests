@@ -73,6 +73,24 @@ test "the same negation in another place is never a repeat" {
   expect are_distinct("No ferries are running.", "No, ferries are running.")
 }
 
+test "a negation that stands alone isn't one that denies what follows" {
+  pause = each(", ", ". ", "... ", "! ", "; ", ": ", "—", " — ", "— ", " —", " (", ",” ", ",\u{a0}")
+  expect are_distinct("No{pause}ferries are running.", "No ferries are running.")
+  expect are_distinct("It isn’t{pause}ferries are running.", "It isn’t ferries are running.")
+  expect are_distinct("Not that{pause}ferries are running.", "Not that ferries are running.")
+}
+
+test "a clause that ends in a negation can still be moved" {
+  expect is_repeat(
+    each("Police said it will not.", "Police said it won’t"),
+    "It won’t, police said.",
+  )
+}
+
+test "a number one isn't nobody" {
+  expect are_distinct("No one is to blame.", each("No. 1 is to blame.", "No 1 is to blame."))
+}
+
 test "the same words can say something else" {
   expect are_distinct("Rovers beat United on Tuesday.", "United beat Rovers on Tuesday.")
   expect are_distinct("Residents fear the bridge is unsafe.", "The bridge is unsafe.")

@@ -13,20 +13,53 @@ const opening = ascii_set("\"'([")
 const closing = ascii_set("\"')].,;:!?")
 const digits = ascii_set("0123456789")
 
-// A word can have no terms, as "the" does, or several, as "isn't" and "£4m" do.
-pub fn terms_of(written: Str) -> List<Term> {
+// The words of one sentence, whose end counts as a pause even if there's no full stop.
+pub fn words_of(text: Str) -> List<Word> {
+  all_written = text.words().list()
+  var words = List<Word>(), before: Term? = none
+  for i, written in all_written {
+    terms =
+      terms_of(if i == all_written.size - 1 { "{written} ." } else { written }, before: before)
+    if terms.last() is some(last) { before = copy last }
+    words.push(Word { written, terms })
+  }
+
+  words
+}
+
+// A word can have no terms, as "the" does, or several, as "isn't" and "£4m" do. `before` is the
+// last term so far in its sentence.
+fn terms_of(written: Str, before: Term? = none) -> List<Term> {
   var terms = List<Term>()
   for piece in plain_spelling(with_minus_sign(written)).words() {
-    bare = piece.trim_start_chars(opening).trim_end_chars(closing)
+    opened = piece.trim_start_chars(opening)
+    bare = opened.trim_end_chars(closing)
+
+    // "No 1" is short for "number 1", and mustn't be read as "no one".
+    is_numbered = (terms.last() else before)?.text == "no" and has_digit(bare)
+    if is_numbered or has_pause(piece[..piece.size - opened.size]) {
+      note_pause(edit terms, before)
+    }
+
     for word in spelled_out(bare).words() {
       if classify(word) is some(term) { terms.push(term) }
     }
 
     if feet_or_inches(piece) is some(mark) { terms.push(Term { text: mark, kind: :hedge }) }
+    if bare.is_empty() or has_pause(opened[bare.size..]) { note_pause(edit terms, before) }
   }
 
   if written.has('?') { terms.push(Term { text: "?", kind: :hedge }) }
   terms
+}
+
+fn has_pause(marks: Str) -> Bool { marks.bytes.any(mark => mark is not '"' | '\'') }
+
+// A pause is all that tells "No, ferries are running" from "No ferries are running".
+fn note_pause(edit terms: List<Term>, before: Term?) {
+  if (terms.last() else before)?.kind == Kind.negation {
+    terms.push(Term { text: ",", kind: :hedge })
+  }
 }
 
 // Whether a word is followed by a comma or a like pause.
@@ -41,7 +74,7 @@ fn plain_spelling(written: Str) -> Text {
     .replace("‘", "'")
     .replace("“", "\"")
     .replace("”", "\"")
-    .replace("—", " ")
+    .replace("—", ", ")
     .replace("\u{a0}", " ")
     .replace("\u{feff}", "")
 }
