@@ -20,6 +20,14 @@ test "the matcher finds every rewording in the shared copy, and nothing else" {
   }
 }
 
+test "each piece of shared copy is one whole sentence, in every article that uses it" {
+  file = files[each(0..files.size)]
+  sentences = story.articles(file).flat_map(article => article.body.sentences)
+  for label, text in story.shared_copy(file) {
+    expect sentences.count(sentence => sentence.text == text) == file.count("\{{label}}")
+  }
+}
+
 // Headlines aren't matched, so a figure that was only in one could be hidden with its article.
 test "every number in a headline is in its article too" {
   for article in load() {

@@ -1,3 +1,5 @@
+import ./samples { is_hidden }
+
 fn split(text: Str) -> List<List<Text>> {
   paragraphs(text).map(paragraph => paragraph.map(sentence => sentence.text))
 }
@@ -10,6 +12,73 @@ test "text is split into paragraphs and sentences" {
 
 test "not every full stop ends a sentence" {
   text = each("Dr. J. Okafor paid £1.5m.", "It shut at 5 a.m. today.", "Take the No. 9 bus.")
+  expect split(text) == [[text]]
+}
+
+// If the sentence were cut at `middle`, she would have seen both of its pieces.
+fn is_hidden_in_pieces(middle: Str, seen: Str, changed: Str) -> Bool {
+  is_hidden("Dead{middle}{changed}.", "Dead{middle}{seen}. Hurt{middle}{changed}.")
+}
+
+test "a changed figure or an added negation isn't hidden a piece at a time" {
+  middles: List<Text> = [
+    " ", ": ", "; ", ", ", " — ", "— ", " – ", " - ", "… ", "... ", " . . . ", " / ", " | ", ") ",
+    "” ", " and ", " but ", " (", " “", ": “", ".” ", ". ", "? ", "! ", "\n", "\r\n", ":\n", "\n\n",
+    ":\n\n", " on Jan. ", " in para. ", " at approx. ", " on No. ",
+  ]
+  middle = middles[each(0..middles.size)]
+  (seen, changed) = each(("3", "12"), ("£3m", "£12m"), ("Three", "Twelve"), ("Some", "None"))
+  expect not is_hidden_in_pieces(middle, seen, changed)
+}
+
+test "nor is one that has more words after it" {
+  middles: List<Text> = [
+    ": ", "; ", ", ", " — ", "… ", "... ", " . . . ", "\n", "\r\n", ":\n\n", " on Mt. ",
+    " at 5 p.m. ", " in the U.N. ", " says Gov. ", " says “Dr. ", " says (Prof. ", " says A. ",
+    " vs. ",
+  ]
+  middle = middles[each(0..middles.size)]
+  (seen, changed) = each(("3 men", "12 men"), ("Hood has 3", "Hood has 12"), ("It is", "It isn’t"))
+  expect not is_hidden_in_pieces(middle, seen, changed)
+}
+
+test "a figure stays with any full stop before it, and so does a small letter" {
+  text = each("See para. 12 of it.", "It cost Rs. 400 each.", "He cried “Stop!” (not twice).")
+  expect split(text) == [[text]]
+}
+
+test "no common abbreviation ends a sentence" {
+  abbreviations = """
+    Mr Mrs Ms Dr St Jr Lt Sgt Ltd Prof Gov Sen Rep Pres Rev Hon Gen Col Maj Capt Adm Det Insp Supt
+    Inc Co Corp Bros Dept Ave Jan Feb Mar Apr Jun Jul Aug Sep Sept Oct Nov Dec etc approx e.g U.S U.K
+    """
+  for word in abbreviations.words() { expect split("Ask {word}. Hood now.")[0].size == 1 }
+}
+
+test "no mark but a full stop, a question mark or an exclamation mark ends a sentence" {
+  var ends = ""
+  for code in 0..0x3100 {
+    mark = Char.of(u32(code)) else continue
+    if split("It rained{mark} Then it snowed.").flat_map(it => it).size > 1 { ends.push_char(mark) }
+  }
+
+  expect ends == "!.?"
+}
+
+test "an ordinary sentence does end, whatever its last word" {
+  last = each("it.", "£1.5m.", "4.30am.", "1964.", "12%.", "Wren.", "“safe”.", "safe.”", "(safe.)")
+  next = each("He left.", "“He left.”", "Twelve left.", "No buses ran.")
+  expect split("We said {last} {next}") == [["We said {last}", next]]
+  expect split("We said {last}\n{next}") == [["We said {last}"], [next]]
+}
+
+test "a wrapped line runs on, and a heading doesn't" {
+  expect split("Bridge shut\n\nThe toll is\r\nnot\n12 pounds. It\nrose.\nThey said:\n\nIt fell.\n")
+    == [["Bridge shut"], ["The toll is not 12 pounds.", "It rose."], ["They said: It fell."]]
+}
+
+test "a very long sentence isn't cut" {
+  text = "The list has {"Eggs, Ham and ".repeat(1000)}12 pies."
   expect split(text) == [[text]]
 }
 

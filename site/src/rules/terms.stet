@@ -137,7 +137,7 @@ fn without_separators(figure: Str) -> Text {
   if are_thousands { groups.join("") } else { figure }
 }
 
-fn has_digit(word: Str) -> Bool { word.bytes.any(byte => byte.is_digit()) }
+pub fn has_digit(word: Str) -> Bool { word.bytes.any(byte => byte.is_digit()) }
 
 // Returns none for a word that carries no news.
 fn classify(word: Str) -> Term? {

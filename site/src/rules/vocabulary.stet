@@ -24,6 +24,15 @@ pub fn is_amount(word: Str) -> Bool {
     | "ninth" | "tenth"
 }
 
+// A full stop after one of these doesn't end a sentence. Those with no vowel, such as "Mr", needn't
+// be listed.
+pub fn is_abbreviation(word: Str) -> Bool {
+  word is "Prof" | "Gov" | "Sen" | "Rep" | "Pres" | "Rev" | "Hon" | "Gen" | "Col" | "Maj" | "Capt"
+    | "Adm" | "Det" | "Insp" | "Supt" | "Inc" | "Co" | "Corp" | "Bros" | "Dept" | "Ave" | "Jan"
+    | "Feb" | "Mar" | "Apr" | "Jun" | "Jul" | "Aug" | "Sep" | "Sept" | "Oct" | "Nov" | "Dec" | "etc"
+    | "approx"
+}
+
 const small_numbers: List<Text> = [
   "zero", "one", "two", "three", "four", "five", "six", "seven", "eight", "nine", "ten", "eleven",
   "twelve", "thirteen", "fourteen", "fifteen", "sixteen", "seventeen", "eighteen", "nineteen",
