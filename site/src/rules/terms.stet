@@ -68,6 +68,12 @@ pub fn ends_clause(written: Str) -> Bool {
   bare.is_empty() or bare.ends_with(",") or bare.ends_with(";") or bare.ends_with(":")
 }
 
+// Whether what follows a word may be a statement of its own, as after a colon or a semicolon.
+pub fn ends_statement(written: Str) -> Bool {
+  bare = plain_spelling(written).trim_end_chars(ascii_set("\"')] "))
+  bare.bytes.last() is some(':' | ';' | '.' | '!' | '?')
+}
+
 fn plain_spelling(written: Str) -> Text {
   unicode.lower(written)
     .replace("’", "'")

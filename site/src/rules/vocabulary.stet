@@ -16,6 +16,14 @@ pub fn is_hedge(word: Str) -> Bool {
     | "reportedly" | "claim" | "claims" | "claimed" | "?"
 }
 
+// These limit or overturn the rest of a sentence, so a clause that has one isn't an aside. "There
+// were no injuries" doesn't repeat "There were no injuries, except to drivers".
+pub fn is_proviso(word: Str) -> Bool {
+  word is "except" | "excluding" | "apart" | "besides" | "but" | "or" | "only" | "until" | "least"
+    | "most" | "less" | "more" | "plus" | "minus" | "almost" | "nearly" | "barely" | "hardly"
+    | "scarcely" | "seldom" | "rarely" | "false" | "falsely" | "untrue" | "wrong" | "wrongly"
+}
+
 // These are figures that have no usual spelling in digits.
 pub fn is_amount(word: Str) -> Bool {
   word is "hundred" | "hundreds" | "thousand" | "thousands" | "million" | "millions" | "billion"

@@ -1,0 +1,71 @@
+import ./samples { are_both_shown, is_hidden }
+
+test "moving a clause never pairs a figure or a negation with something else" {
+  (first, second) = each(
+    ("3 died", "12 died"),
+    ("some died", "none died"),
+    ("schools are open", "schools are not open"),
+    ("schools are not open", "schools are open"),
+  )
+  (label, between) = (each(",", ":"), each(",", ";", " —"))
+  expect are_both_shown(
+    "In Leeds{label} {first}{between} in York{label} {second}.",
+    "{first} in York{between} {second} in Leeds.",
+  )
+}
+
+test "nor does it reach across two statements" {
+  expect are_both_shown("3 hurt, 12 dead.", "Dead: 3, hurt: 12.")
+  expect are_both_shown("In Leeds, 3 died. 12 died.", "3 died. 12 died in Leeds.")
+  expect are_both_shown("Open Tuesday, closed Monday.", "Monday: open, Tuesday: closed.")
+}
+
+test "a label isn't an aside" {
+  expect are_both_shown("Monday: closed, no service.", "Monday: closed, Tuesday: no service.")
+  expect are_both_shown("It rained in Leeds; 12 died.", "It rained in Leeds; in York, 12 died.")
+}
+
+test "nor is a clause that limits or overturns the rest" {
+  provisos = """
+    except excluding apart besides but or only until least most less more plus minus almost nearly
+    barely hardly scarcely seldom rarely false falsely untrue wrong wrongly not never 12 twelve if
+    """
+  short = "There were no injuries to anyone in the crash."
+  expect is_hidden(short, "There were no injuries to anyone, luckily drivers, in the crash.")
+  for word in provisos.words() {
+    expect are_both_shown(short, "There were no injuries to anyone, {word} drivers, in the crash.")
+  }
+}
+
+// Every way to put some or all of `items` in a row.
+fn arrangements(items: [Text]) -> List<List<Text>> {
+  var found = List<List<Text>>()
+  for i, item in items {
+    found.push([copy item])
+    for rest in arrangements(items[..i] + items[i + 1..]) { found.push([copy item] + rest) }
+  }
+
+  found
+}
+
+fn hidden_arrangements(items: [Text], between: Str) -> List<Text> {
+  arrangements(items)
+    .map(row => row.join(between))
+    .filter(text => is_hidden(text, items.join(between)))
+}
+
+test "no single word can be moved or cut" {
+  text = each("rovers beat united today", "3 fans saw 12 goals", "rovers did not beat united")
+  expect hidden_arrangements(text.split_text(" ").map(word => "{word}"), " ") == [text]
+}
+
+test "with a figure or a negation, clauses only swap when there are two" {
+  fact = each("12 died", "none died")
+  expect hidden_arrangements(["on monday", fact, "police said"], ", ") == [
+    "on monday, {fact}",
+    "on monday, {fact}, police said",
+    "{fact}, on monday",
+    "{fact}, police said",
+    "police said, {fact}",
+  ]
+}
