@@ -9,9 +9,32 @@ const most_clauses_to_shorten = 12
 // `has_break` says that one statement ends in this clause, and the sentence goes on to another.
 pub data Clause { terms: List<Term>, has_break: Bool }
 
+// Whether `wording` is `terms` in the same order, apart from a run moved from one end to the other.
+pub spec fn is_in_order(wording: [Term], terms: [Term]) -> Bool {
+  any at in 0..=terms.size { wording == terms[at..] + terms[..at] }
+}
+
+// The same, once a run of plain words has been cut that's less than half of the sentence.
+pub spec fn is_cut_from(wording: [Term], terms: [Term]) -> Bool {
+  any start in 0..=terms.size {
+    any end in start..=terms.size {
+      2 * (end - start) < terms.size
+        and terms[start..end].all(term => term.kind == :word)
+        and is_in_order(wording, terms[..start] + terms[end..])
+    }
+  }
+}
+
+spec fn terms_in(parts: [Clause]) -> [Term] { parts.flat_map(part => part.terms) }
+
 pub fn split(words: [Word]) -> List<Clause> {
+  claim terms_in(result) == words.flat_map(word => word.terms)
+
   var found = List<Clause>(), open = List<Term>(), has_break = false
   for i, word in words {
+    invariant terms_in(found) + open == words[..i].flat_map(it => it.terms)
+    invariant if i == words.size { open.is_empty() }
+
     is_last = i == words.size - 1
     open.extend(word.terms)
     if not is_last and ends_statement(word.written) { has_break = true }
@@ -28,10 +51,24 @@ pub fn split(words: [Word]) -> List<Clause> {
 
 // The sentence as it stands, then with its first clause moved to the end, and with its last moved
 // to the front. That makes "It closed, police said" the same as "Police said it closed".
-pub fn wordings(parts: [Clause]) -> List<Text> {
+pub fn wordings(parts: [Clause]) -> List<List<Term>> {
+  claim every wording in result { is_in_order(wording, terms_in(parts)) }
+
   if not can_move(parts) { return [joined(parts)] }
-  last = parts.size - 1
-  [joined(parts), joined(parts[1..] + parts[..1]), joined(parts[last..] + parts[..last])]
+  [joined(parts), starting_from(parts, 1), starting_from(parts, parts.size - 1)]
+}
+
+// The clauses from position `first` on, and then those before it.
+fn starting_from(parts: [Clause], first: Int) -> List<Term> {
+  require 0 <= first <= parts.size
+  claim is_in_order(result, terms_in(parts))
+
+  (front, back) = (joined(parts[..first]), joined(parts[first..]))
+  proof flat_map_join(parts[..first], parts[first..], part => part.terms)
+  prove parts[..first] + parts[first..] == parts
+  prove terms_in(parts) == front + back
+  prove back + front == terms_in(parts)[front.size..] + terms_in(parts)[..front.size]
+  back + front
 }
 
 // Moving a clause past several could pair a figure or a negation with another one. That would make
@@ -44,20 +81,36 @@ fn can_move(parts: [Clause]) -> Bool {
 fn is_plain(part: Clause) -> Bool { part.terms.all(term => term.kind == :word) }
 
 // The wordings that are left when one clause is cut for space.
-pub fn shortenings(parts: [Clause]) -> List<Text> {
+pub fn shortenings(parts: [Clause]) -> List<List<Term>> {
+  claim every wording in result { is_cut_from(wording, terms_in(parts)) }
+
   if parts.size > most_clauses_to_shorten or parts.any(part => part.has_break) { return [] }
-  size = parts.sum(part => part.terms.size)
-  var found = List<Text>()
+  size = joined(parts).size
+  var found = List<List<Term>>()
   for i, part in parts {
     is_aside = 2 * part.terms.size < size
       and is_plain(part)
       and not part.terms.any(term => vocabulary.is_proviso(term.text))
-    if is_aside { found.append(wordings(parts[..i] + parts[i + 1..])) }
+    if is_aside { found.append(wordings_without(parts, i)) }
   }
 
   found
 }
 
-fn joined(parts: [Clause]) -> Text {
-  parts.flat_map(part => part.terms).map(term => term.text).join(" ")
+fn wordings_without(parts: [Clause], aside: Int) -> List<List<Term>> {
+  require 0 <= aside < parts.size
+  proved require is_plain(parts[aside]) and 2 * parts[aside].terms.size < terms_in(parts).size
+  claim every wording in result { is_cut_from(wording, terms_in(parts)) }
+
+  rest = parts[..aside] + parts[aside + 1..]
+  spec terms = terms_in(parts)
+  spec start = terms_in(parts[..aside]).size
+  spec end = start + parts[aside].terms.size
+  prove terms == terms_in(parts[..aside]) + parts[aside].terms + terms_in(parts[aside + 1..])
+  prove terms[start..end] == parts[aside].terms
+  prove terms_in(rest) == terms_in(parts[..aside]) + terms_in(parts[aside + 1..])
+  prove terms_in(rest) == terms[..start] + terms[end..]
+  wordings(rest)
 }
+
+fn joined(parts: [Clause]) -> List<Term> { parts.flat_map(part => part.terms) }

@@ -10,12 +10,14 @@ pub type Sentence {
   pub readonly figures: List<Term>,
   pub readonly negations: List<Term>,
   pub readonly plain_words: Set<Text>,
-  wordings: List<Text>,
-  shortenings: List<Text>,
+  wordings: List<List<Term>>,
+  shortenings: List<List<Term>>,
 }
   claim @figures == of_kind(@terms, :figure)
   claim @negations == of_kind(@terms, :negation)
   claim not @wordings.is_empty()
+  claim every wording in @wordings { clauses.is_in_order(wording, @terms) }
+  claim every wording in @shortenings { clauses.is_cut_from(wording, @terms) }
 
 pub fn Sentence.new(text: Str) -> Sentence {
   words = words_of(text)
@@ -54,6 +56,15 @@ pub fn Sentence.repeats(self, seen: Sentence) -> Bool {
   // She misses no word, even one that the vocabulary doesn't know to be a number or a negation.
   claim if result {
     every term in @terms { seen.terms.has(term) }
+  }
+
+  // The words are in the same order, apart from a run moved between the ends or an aside that's
+  // cut.
+  claim if result {
+    any wording in @wordings {
+      clauses.is_in_order(wording, @terms)
+        and (clauses.is_in_order(wording, seen.terms) or clauses.is_cut_from(wording, seen.terms))
+    }
   }
 
   // An exact copy is always a repeat, so the rules can't be met by matching nothing.
