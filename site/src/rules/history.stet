@@ -8,6 +8,8 @@ pub data History { ids: List<Text> = [] }
 pub History is Json
 
 pub fn History.mark_read(edit self, id: Str) {
+  // Nothing else counts as read, and nothing is forgotten.
+  claim every other: Text { @ids.has(other) == (other == id or (old @ids).has(other)) }
   claim @ids.has(id)
   claim every edition: List<Article> {
     every other in edition {
@@ -18,7 +20,11 @@ pub fn History.mark_read(edit self, id: Str) {
   if not @ids.has(id) { @ids.push(id) }
 }
 
-pub fn History.mark_unread(edit self, id: Str) { @ids.retain(known => known != id) }
+pub fn History.mark_unread(edit self, id: Str) {
+  claim every other: Text { @ids.has(other) == (other != id and (old @ids).has(other)) }
+
+  @ids.retain(known => known != id)
+}
 
 // A saved history may have been edited, so this passes over an unknown id, or one that comes twice.
 pub fn History.articles(self, edition: [Article]) -> List<Article> {

@@ -35,9 +35,16 @@ pub spec fn is_original(source: Source, sentence: Sentence, read: [Article]) -> 
   }
 }
 
+spec fn is_among(source: Source, read: [Article]) -> Bool {
+  any article in read {
+    article.id == source.article and 0 <= source.position < article.body.sentences.size
+  }
+}
+
 pub fn judge(sentence: Sentence, filed: Str, read: [Article]) -> Verdict {
   claim result.is_new() == not is_seen(sentence, read)
   claim if result is :repeat(source) { is_original(source, sentence, read) }
+  claim if result is :revised(source, _) { is_among(source, read) }
 
   if first_sighting(sentence, read) is some(source) { return :repeat(source) }
   (source, how) = closest(sentence, filed, read) else return :fresh
@@ -60,6 +67,8 @@ fn first_sighting(sentence: Sentence, read: [Article]) -> Source? {
 // Of equally close sentences this takes the last that was filed, so that a figure is compared with
 // the most recent one that she knows.
 fn closest(sentence: Sentence, filed: Str, read: [Article]) -> (Source, Change)? {
+  claim if result is some((source, _)) { is_among(source, read) }
+
   var best: (Source, Change)? = none
   var best_resemblance = change.least_resemblance, best_filed = ""
   for article in read {

@@ -2,6 +2,7 @@
 import ./article { Article }
 import ./change { Change }
 import ./novelty { Verdict }
+import ./sentence { Sentence }
 
 // A changed figure or negation corrects something that she believes, so it counts as this many
 // ordinary new sentences.
@@ -27,6 +28,12 @@ pub fn Entry.score(self) -> Int { @new_count() + (correction_weight - 1) * @corr
 // The position of the sentence to quote in the list: a correction if there is one, and otherwise
 // something that she hasn't seen in any form.
 pub fn Entry.highlight(self) -> Int? {
+  // A quote is highlighted and has no link, so it's never a repeat.
+  claim match result {
+    some(i) => 0 <= i < @verdicts.size and @verdicts[i].is_new()
+    none => @new_count() == 0
+  }
+
   if @verdicts.find_where(verdict => verdict.is_correction()) is some(i) { return i }
   if @verdicts.find(:fresh) is some(i) { return i }
   @verdicts.find_where(verdict => verdict.is_new())
@@ -55,6 +62,15 @@ pub fn is_read(article: Article, read: [Article]) -> Bool {
   read.any(known => known.id == article.id)
 }
 
+// Whether she has read a sentence with just the same figures and negations.
+spec fn has_known_facts(sentence: Sentence, read: [Article]) -> Bool {
+  any article in read {
+    any other in article.body.sentences {
+      other.figures == sentence.figures and other.negations == sentence.negations
+    }
+  }
+}
+
 // The unread articles: those that have something to add, best first, and those that don't.
 pub data Ranking { listed: List<Entry>, hidden: List<Entry> }
 
@@ -71,6 +87,12 @@ pub fn rank(articles: [Article], read: [Article]) -> Ranking {
   }
 
   claim every entry in result.hidden { is_accurate(entry, read) and entry.new_count() == 0 }
+
+  // No article is hidden over a figure or a negation that she hasn't read.
+  claim every entry in result.hidden {
+    every sentence in entry.article.body.sentences { has_known_facts(sentence, read) }
+  }
+
   claim every i in 1..result.listed.size {
     result.listed[i - 1].score() >= result.listed[i].score()
   }

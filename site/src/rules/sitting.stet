@@ -3,7 +3,7 @@
 import json { Json }
 import ./article { Article }
 import ./plan
-import ./ranking { Entry }
+import ./ranking { Entry, is_accurate }
 
 pub type Minutes = Int where 1 <= it <= 60
 pub type Seconds = Int where 0 <= it <= 3600
@@ -24,6 +24,10 @@ pub fn Sitting.seconds_left(self, read: [Article]) -> Int {
 
 pub fn Sitting.remaining(self, articles: [Article], read: [Article]) -> List<Entry> {
   claim result.sum(plan.seconds_to_read) <= max(@seconds_left(read), 0)
+
+  // The first is the one that's open, so it's judged by what she has read and not by what's
+  // planned.
+  claim if result.first() is some(entry) { is_accurate(entry, read) }
 
   plan.propose(articles.filter(it => not @skipped.has(it.id)), read, @seconds_left(read))
 }
