@@ -22,8 +22,9 @@ pub view Excerpt(entry: Entry) {
   </p>
 }
 
-// A bar with a piece for each sentence, and the same in words.
-pub view Tally(entry: Entry) {
+// A bar with a piece for each sentence, and the same in words. `is_forecast` says that `entry` was
+// judged as if she had read the articles above it.
+pub view Tally(entry: Entry, is_forecast: Bool = false) {
   figures = entry.change_count(:figure)
   negations = entry.change_count(:negation)
   earlier = entry.superseded_count()
@@ -36,6 +37,7 @@ pub view Tally(entry: Entry) {
       <b>"{entry.new_count()} new"</b>
       " of {entry.verdicts.size.with_noun("sentence", "sentences")}"
     </span>
+    if is_forecast { <span class="forecast">"once you’ve read those above"</span> }
     if figures > 0 {
       <span class="flag">{figures.with_noun("changed figure", "changed figures")}</span>
     }

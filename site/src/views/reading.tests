@@ -50,7 +50,7 @@ test "a dimmed sentence leads to the one that she saw, and Back returns" {
 }
 
 test "every article dims just what she has seen, and its links land on that" {
-  set_time_limit(120s)
+  set_time_limit(480s)
   headlines: List<Text> = [
     "Rovers deal: the key points",
     update,

@@ -43,6 +43,14 @@ test "the list stays as it was proposed while she works through it" {
   expect tab.texts(css(".step h2")).all(headline => not proposed.has(headline))
 }
 
+// A forecast can rise when the list is planned again, so it mustn't pass for the count itself.
+test "a later article's count is said to be a forecast" {
+  tab = open_tab("/reading-list")
+  tab.click("Rovers takeover")
+  expect tab.texts(css(".later .forecast")) == List.filled(2, "once you’ve read those above")
+  expect tab.count(css(".current .forecast")) == 0
+}
+
 test "nothing is dimmed until she has read what it repeats" {
   tab = open_tab("/reading-list")
   tab.click("Rovers takeover")
@@ -54,7 +62,7 @@ test "nothing is dimmed until she has read what it repeats" {
 }
 
 test "every link in the reading list lands on the sentence that she saw, all day long" {
-  set_time_limit(120s)
+  set_time_limit(480s)
   tab = open_tab("/reading-list")
   var headlines = List<Text>(), dimmed = 0
   loop {

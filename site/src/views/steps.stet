@@ -61,15 +61,15 @@ fn show_current() {
 }
 
 pub view LaterStep(entry: Entry) {
-  <li class="step later"><Heading entry={entry} has_excerpt={true}/></li>
+  <li class="step later"><Heading entry={entry} is_later={true}/></li>
 }
 
-view Heading(entry: Entry, has_excerpt: Bool = false) {
+view Heading(entry: Entry, is_later: Bool = false) {
   <div class="heading">
     <Byline article={entry.article}/>
     <h2>{entry.article.headline}</h2>
-    if has_excerpt { <Excerpt entry={entry}/> }
-    <Tally entry={entry}/>
+    if is_later { <Excerpt entry={entry}/> }
+    <Tally entry={entry} is_forecast={is_later}/>
   </div>
   <span class="time">{duration(plan.seconds_to_read(entry))}</span>
 }
