@@ -29,11 +29,14 @@ spec fn terms_in(parts: [Clause]) -> [Term] { parts.flat_map(part => part.terms)
 
 pub fn split(words: [Word]) -> List<Clause> {
   claim terms_in(result) == words.flat_map(word => word.terms)
+  claim result.size <= 1 + words.count(word => ends_clause(word.written))
 
   var found = List<Clause>(), open = List<Term>(), has_break = false
   for i, word in words {
     invariant terms_in(found) + open == words[..i].flat_map(it => it.terms)
     invariant if i == words.size { open.is_empty() }
+    invariant found.size
+      <= words[..i].count(it => ends_clause(it.written)) + if i == words.size { 1 } else { 0 }
 
     is_last = i == words.size - 1
     open.extend(word.terms)

@@ -64,6 +64,8 @@ fn note_pause(edit terms: List<Term>, before: Term?) {
 
 // Whether a word is followed by a comma or a like pause.
 pub fn ends_clause(written: Str) -> Bool {
+  claim if plain_spelling(written).bytes.last() is some('a'..='z' | '0'..='9') { not result }
+
   bare = plain_spelling(written).trim_end_chars(ascii_set("\"') "))
   bare.is_empty() or bare.ends_with(",") or bare.ends_with(";") or bare.ends_with(":")
 }
@@ -75,6 +77,10 @@ pub fn ends_statement(written: Str) -> Bool {
 }
 
 fn plain_spelling(written: Str) -> Text {
+  // In plain ASCII, nothing changes but capitals.
+  spec lower = unicode.lower(written)
+  claim if lower.bytes.all(byte => byte < 0x80) { result == lower }
+
   unicode.lower(written)
     .replace("’", "'")
     .replace("‘", "'")

@@ -113,6 +113,54 @@ test "a clause ends at a pause" {
   expect not ["38,000", "Tuesday", "safe”"].any(word => ends_clause(word))
 }
 
+table Token   | written: Str  | read_as: Str {
+  plain       | "Bridge"      | "bridge"
+  filler      | "the"         | ""
+  denial      | "never"       | "never"
+  contraction | "isn’t"       | "is not"
+  digit       | "3"           | "3"
+  decimal     | "10.05"       | "10.05"
+  spelled     | "seventy-two" | "72"
+  grouped     | "1,000,000"   | "1000000"
+  money       | "£4.0bn"      | "£4.0 billion"
+  share       | "-0.5%"       | "-0.5 per cent"
+}
+
+table Marks | before: Str | after: Str {
+  bare      | ""          | ""
+  comma     | ""          | ","
+  colon     | ""          | ":"
+  stop      | ""          | "."
+  question  | ""          | "?"
+  round     | "("         | ")"
+  square    | "["         | "],"
+  quoted    | "“"         | ",”"
+}
+
+table Gap    | text: Str {
+  space      | " "
+  unbroken   | "\u{a0}"
+  dash       | "— "
+  tight_dash | "\u{a0}—\u{a0}"
+}
+
+test "a sentence's terms are those of its words, whatever is around and between them" (
+  parts: List<(Token, Marks, Gap)>,
+) {
+  text = parts.map(((token, marks, gap)) => "{marks.before}{token.written}{marks.after}{gap.text}")
+  found = words_of(text.join("")).flat_map(word => word.terms).filter(term => term.kind != :hedge)
+  expected = parts.map(part => part.0.read_as).filter(read => not read.is_empty())
+  expect found.map(term => term.text).join(" ") == expected.join(" ")
+}
+
+test "every digit of a figure is kept, and so is its point" {
+  for n in 0..1000 {
+    for figure in ["{n}", "{n / 100}.{(n % 100).zero_pad(2)}", "0.{n.zero_pad(3)}", "{n}000"] {
+      expect texts(figure) == [figure]
+    }
+  }
+}
+
 test "any text can be read" (written: Text) {
   expect terms_of(written).all(term => not term.text.is_empty())
 }

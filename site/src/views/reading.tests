@@ -1,5 +1,7 @@
+import json
 import test_tabs { css, open_tab }
 import ../news/edition
+import ../rules/history { History }
 import ./audit { audit_article, by_headline }
 
 with test_tabs
@@ -68,6 +70,19 @@ test "every article dims just what she has seen, and its links land on that" {
   }
 
   expect dimmed > 100
+}
+
+test "the links still land after most of the day has been read" {
+  set_time_limit(120s)
+  articles = edition.load()
+  unread = List.filled_by(8, i => copy articles[10 * i + 2])
+  read = articles.filter(article => not unread.has(article)).reversed()
+  tab = open_tab("/")
+  tab.store(:local, "history", json.encode(History { ids: read.map(article => article.id) }))
+  for article in unread {
+    tab.visit("/articles/{article.id}")
+    expect audit_article(tab, article, read) > 0
+  }
 }
 
 test "an older article's figures are shown, and are said to be older" {
