@@ -67,9 +67,6 @@ fn starting_from(parts: [Clause], first: Int) -> List<Term> {
   claim is_in_order(result, terms_in(parts))
 
   (front, back) = (joined(parts[..first]), joined(parts[first..]))
-  proof flat_map_join(parts[..first], parts[first..], part => part.terms)
-  prove parts[..first] + parts[first..] == parts
-  prove terms_in(parts) == front + back
   prove back + front == terms_in(parts)[front.size..] + terms_in(parts)[..front.size]
   back + front
 }
@@ -111,7 +108,6 @@ fn wordings_without(parts: [Clause], aside: Int) -> List<List<Term>> {
   spec end = start + parts[aside].terms.size
   prove terms == terms_in(parts[..aside]) + parts[aside].terms + terms_in(parts[aside + 1..])
   prove terms[start..end] == parts[aside].terms
-  prove terms_in(rest) == terms_in(parts[..aside]) + terms_in(parts[aside + 1..])
   prove terms_in(rest) == terms[..start] + terms[end..]
   wordings(rest)
 }
