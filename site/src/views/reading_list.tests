@@ -1,4 +1,4 @@
-import test_tabs { css, open_tab }
+import test_tabs { BrowserTab, css, open_tab }
 import ./audit { audit_article, by_headline }
 
 with test_tabs
@@ -49,6 +49,22 @@ test "a later article's count is said to be a forecast" {
   tab.click("Rovers takeover")
   expect tab.texts(css(".later .forecast")) == List.filled(2, "once you’ve read those above")
   expect tab.count(css(".current .forecast")) == 0
+}
+
+fn count_beside(tab: BrowserTab, headline: Str) -> Text {
+  at = tab.texts(css(".step h2")).find(headline) else panic("it isn't in the list")
+  copy tab.texts(css(".count b"))[at]
+}
+
+test "a later article's count doesn't rise when she reads something else" {
+  later = "Rovers’ youngest owner is six days old"
+  tab = open_tab("/reading-list")
+  tab.click("Rovers takeover")
+  before = count_beside(tab, later)
+  tab.click("News")
+  tab.click("Mark read: Rovers deal: the key points")
+  tab.click("Reading list")
+  expect (before, count_beside(tab, later)) == ("5 new", "3 new")
 }
 
 test "nothing is dimmed until she has read what it repeats" {
