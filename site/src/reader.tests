@@ -40,9 +40,9 @@ fn expected_rows(marked: [Text]) -> List<Text> {
   rows.sorted()
 }
 
-fn rows(tab: BrowserTab) -> List<Text> {
-  counts = tab.texts(css(".entry .count b"))
-  headlines = tab.texts(css(".entry h2"))
+fn rows(tab: BrowserTab, row: Str = ".entry") -> List<Text> {
+  counts = tab.texts(css("{row} .count b"))
+  headlines = tab.texts(css("{row} h2"))
   List.filled_by(headlines.size, i => "{headlines[i]}: {counts[i]}").sorted()
 }
 
@@ -97,6 +97,11 @@ fn expect_model_after_each(steps: [Step]) {
     take_step(tab, step, edit marked)
     expect tab.texts(css(".read a")) == marked
     expect rows(tab) == expected_rows(marked)
+
+    // The reading list has only some of the articles, but gives each of them the same count.
+    tab.click("Reading list")
+    expect rows(tab, row: ".step").filter(row => not expected_rows(marked).has(row)) == []
+    tab.click("News")
   }
 }
 
