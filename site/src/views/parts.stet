@@ -22,32 +22,51 @@ pub view Excerpt(entry: Entry) {
   </p>
 }
 
-// A bar with a piece for each sentence, and the same in words. `is_forecast` says that `entry` was
-// judged as if she had read the articles above it.
-pub view Tally(entry: Entry, is_forecast: Bool = false) {
+// A bar with a piece for each sentence, and the same in words.
+pub view Tally(entry: Entry) {
+  <p class="tally"><Strip entry={entry}/><Count entry={entry}/><Flags entry={entry}/></p>
+}
+
+// The tally for a later article in a reading list, where `planned` is judged as if she had read
+// those above it. That can change either way when the list does, so the count comes from `entry`.
+pub view Forecast(entry: Entry, planned: Entry) {
+  <p class="tally">
+    <Count entry={entry}/>
+    <Strip entry={planned}/>
+    <span class="forecast">
+      "{planned.repeat_count().with_noun("repeat", "repeats")} once you’ve read those above"
+    </span>
+    <Flags entry={planned}/>
+  </p>
+}
+
+view Strip(entry: Entry) {
+  <span class="strip" aria-hidden="true">
+    for i, verdict in entry.verdicts key i { <i class="swatch {tone(verdict)}"></i> }
+  </span>
+}
+
+view Count(entry: Entry) {
+  <span class="count">
+    <b>"{entry.new_count()} new"</b>
+    " of {entry.verdicts.size.with_noun("sentence", "sentences")}"
+  </span>
+}
+
+view Flags(entry: Entry) {
   figures = entry.change_count(:figure)
   negations = entry.change_count(:negation)
   earlier = entry.superseded_count()
 
-  <p class="tally">
-    <span class="strip" aria-hidden="true">
-      for i, verdict in entry.verdicts key i { <i class="swatch {tone(verdict)}"></i> }
-    </span>
-    <span class="count">
-      <b>"{entry.new_count()} new"</b>
-      " of {entry.verdicts.size.with_noun("sentence", "sentences")}"
-    </span>
-    if is_forecast { <span class="forecast">"once you’ve read those above"</span> }
-    if figures > 0 {
-      <span class="flag">{figures.with_noun("changed figure", "changed figures")}</span>
-    }
-    if negations > 0 {
-      <span class="flag">{negations.with_noun("reversal", "reversals")}</span>
-    }
-    if earlier > 0 {
-      <span class="flag earlier">{earlier.with_noun("earlier version", "earlier versions")}</span>
-    }
-  </p>
+  if figures > 0 {
+    <span class="flag">{figures.with_noun("changed figure", "changed figures")}</span>
+  }
+  if negations > 0 {
+    <span class="flag">{negations.with_noun("reversal", "reversals")}</span>
+  }
+  if earlier > 0 {
+    <span class="flag earlier">{earlier.with_noun("earlier version", "earlier versions")}</span>
+  }
 }
 
 pub view Legend(has_read: Bool = false) {

@@ -11,7 +11,7 @@ test "the times and totals are as counted by hand" {
   tab.click("Rovers takeover")
   expect tab.texts(css(".time")) == ["54 s", "52 s", "38 s"]
   expect tab.texts(css(".count"))
-    == ["6 new of 6 sentences", "3 new of 5 sentences", "2 new of 5 sentences"]
+    == ["6 new of 6 sentences", "5 new of 5 sentences", "5 new of 5 sentences"]
   expect tab.texts(css(".totals"))
     == ["3 articles to go, in 2 min 24 s: 11 new sentences to read, and 5 repeats to skip."]
   expect tab.texts(css(".later mark.changed"))
@@ -43,11 +43,11 @@ test "the list stays as it was proposed while she works through it" {
   expect tab.texts(css(".step h2")).all(headline => not proposed.has(headline))
 }
 
-// A forecast can rise when the list is planned again, so it mustn't pass for the count itself.
-test "a later article's count is said to be a forecast" {
+test "a later article says how much of it will be repeats by then" {
   tab = open_tab("/reading-list")
   tab.click("Rovers takeover")
-  expect tab.texts(css(".later .forecast")) == List.filled(2, "once you’ve read those above")
+  expect tab.texts(css(".later .forecast"))
+    == ["2 repeats once you’ve read those above", "3 repeats once you’ve read those above"]
   expect tab.count(css(".current .forecast")) == 0
 }
 

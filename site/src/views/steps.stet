@@ -7,7 +7,7 @@ import ../rules/plan
 import ../rules/ranking { Entry }
 import ../rules/sitting { Done }
 import ./annotated { Annotated }
-import ./parts { Byline, Excerpt, Legend, Tally }
+import ./parts { Byline, Excerpt, Forecast, Legend, Tally }
 import ./reading
 
 pub view FinishedStep(done: Done) {
@@ -68,8 +68,12 @@ view Heading(entry: Entry, is_later: Bool = false) {
   <div class="heading">
     <Byline article={entry.article}/>
     <h2>{entry.article.headline}</h2>
-    if is_later { <Excerpt entry={entry}/> }
-    <Tally entry={entry} is_forecast={is_later}/>
+    if is_later {
+      <Excerpt entry={entry}/>
+      <Forecast entry={ranking.assess(entry.article, reader.read)} planned={entry}/>
+    } else {
+      <Tally entry={entry}/>
+    }
   </div>
   <span class="time">{duration(plan.seconds_to_read(entry))}</span>
 }
