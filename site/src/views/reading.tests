@@ -95,6 +95,17 @@ test "an older article's figures are shown, and are said to be older" {
   expect tab.count(css("mark.earlier")) == 4 and tab.count(css("mark.changed")) == 0
 }
 
+test "a late article with a stale figure doesn't make the real one look old" {
+  (stale, current) =
+    ("Lectures move online as bridge closes", "Crack count rises to 23 as inspection goes on")
+  (read, opened, title) =
+    each((stale, current, "Changed figure"), (current, stale, "Earlier figure"))
+  tab = open_tab("/")
+  tab.click("Mark read: {read}")
+  tab.click(opened)
+  expect tab.texts(css(".note b")).filter(it => it != "Different wording") == [title, title]
+}
+
 test "marking an article as unread stops it from dimming others" {
   tab = open_tab("/")
   tab.click("Mark read: {wire}")
