@@ -66,3 +66,43 @@ test "across the whole day, no sentence repeats one that states another fact" {
     }
   }
 }
+
+// Which fact a sentence of shared copy states, and which version of it, counting from 0. A story
+// lists the versions in the order that they came to light, as in "cracks", "cracks_23",
+// "cracks_31".
+fn versions(file: Str) -> Map<Text, (Text, Int)> {
+  var found = Map<Text, (Text, Int)>(), labels = List<Text>()
+  for label, text in story.shared_copy(file) {
+    version = label.cut('.').0
+    fact = version.cut('_').0
+    if not labels.has(version) { labels.push(version) }
+    found[text] = (fact, labels.count(known => known.cut('_').0 == fact) - 1)
+  }
+
+  found
+}
+
+test "a sentence is called an earlier version just when she has read a later one" {
+  set_time_limit(120s)
+  file = files[each(0..files.size)]
+  key = versions(file)
+  articles = load().filter(article => file.starts_with(article.topic))
+  for i, first in articles {
+    for read in [
+      articles[i..=i].map(it => it),
+      [copy first, copy articles[7 * i % articles.size]],
+    ] {
+      known =
+        read.flat_map(it => it.body.sentences).filter_map(it => key.get(it.text).map(v => copy v))
+      for entry in ranking.rank(articles, read).listed {
+        for at, verdict in entry.verdicts {
+          (fact, version) = key.get(entry.article.body.sentences[at].text) else continue
+          newest = known.filter(it => it.0 == fact).map(it => it.1).max() else continue
+          if not verdict.is_new() { continue }
+          expect verdict.is_superseded() == (version < newest)
+          expect verdict.is_correction() == (version > newest)
+        }
+      }
+    }
+  }
+}
