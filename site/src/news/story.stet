@@ -20,7 +20,7 @@ pub fn articles(file: Str) -> List<Article> {
   shared = shared_copy(file)
   var found = List<Article>()
   for section in sections[1..] { found.push(read_article(section, topic, shared)) }
-  found
+  found.map(article => article.traced_to(found))
 }
 
 // The sentences above the first article, by their labels.

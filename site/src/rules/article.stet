@@ -8,6 +8,32 @@ pub data Article {
   filed: Text,  // The time of day, such as "06:05", which sorts as text.
   headline: Text,
   body: Body,
+  // For each sentence that another article had first, the time when that was filed.
+  borrowed: Map<Text, Text> = Map(),
+}
+
+// When a sentence of this article was first reported. A late article may still have an old figure,
+// so this is what says which of two versions is the newer.
+pub fn Article.first_reported(self, sentence: Sentence) -> Str {
+  @borrowed.get(sentence.text) else @filed
+}
+
+// Notes which of an article's sentences were in others on the same story before it was filed.
+pub fn Article.traced_to(self, story: [Article]) -> Article {
+  earlier = story.filter(other => other.filed < @filed).sorted_by(other => other.filed[..])
+  var borrowed = Map<Text, Text>()
+  for sentence in @body.sentences {
+    if earlier.first_where(other => other.reports(sentence)) is some(first) {
+      borrowed[sentence.text] = first.filed
+    }
+  }
+
+  Article { ..self, borrowed }
+}
+
+// Either of the two may be the one that has had an aside cut.
+fn Article.reports(self, sentence: Sentence) -> Bool {
+  @body.sentences.any(own => sentence.repeats(own) or own.repeats(sentence))
 }
 
 pub data Body { sentences: List<Sentence>, paragraphs: List<Paragraph> }

@@ -24,7 +24,7 @@ pub fn resemblance(a: Sentence, b: Sentence) -> Int {
   200 * shared / total
 }
 
-// `is_earlier` says that `sentence` was filed before the one that she has seen.
+// `is_earlier` says that `sentence` was first reported before the one that she has seen.
 pub fn between(seen: Sentence, sentence: Sentence, is_earlier: Bool = false) -> Change {
   if seen.negations.size != sentence.negations.size {
     return if is_earlier { :earlier_negation } else { :negation }

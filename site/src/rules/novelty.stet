@@ -41,13 +41,14 @@ spec fn is_among(source: Source, read: [Article]) -> Bool {
   }
 }
 
-pub fn judge(sentence: Sentence, filed: Str, read: [Article]) -> Verdict {
+// `reported` is the time when the sentence was first reported.
+pub fn judge(sentence: Sentence, reported: Str, read: [Article]) -> Verdict {
   claim result.is_new() == not is_seen(sentence, read)
   claim if result is :repeat(source) { is_original(source, sentence, read) }
   claim if result is :revised(source, _) { is_among(source, read) }
 
   if first_sighting(sentence, read) is some(source) { return :repeat(source) }
-  (source, how) = closest(sentence, filed, read) else return :fresh
+  (source, how) = closest(sentence, reported, read) else return :fresh
   :revised(source, how)
 }
 
@@ -64,22 +65,23 @@ fn first_sighting(sentence: Sentence, read: [Article]) -> Source? {
   none
 }
 
-// Of equally close sentences this takes the last that was filed, so that a figure is compared with
+// Of equally close sentences this takes the last to be reported, so that a figure is compared with
 // the most recent one that she knows.
-fn closest(sentence: Sentence, filed: Str, read: [Article]) -> (Source, Change)? {
+fn closest(sentence: Sentence, reported: Str, read: [Article]) -> (Source, Change)? {
   claim if result is some((source, _)) { is_among(source, read) }
 
   var best: (Source, Change)? = none
-  var best_resemblance = change.least_resemblance, best_filed = ""
+  var best_resemblance = change.least_resemblance, best_reported = ""
   for article in read {
     for position, other in article.body.sentences {
       resemblance = change.resemblance(sentence, other)
-      is_later = article.filed > best_filed
-      if resemblance > best_resemblance or (resemblance == best_resemblance and is_later) {
-        how = change.between(other, sentence, is_earlier: filed < article.filed)
+      if resemblance < best_resemblance { continue }
+      other_reported = article.first_reported(other)
+      if resemblance > best_resemblance or other_reported > best_reported {
+        how = change.between(other, sentence, is_earlier: reported < other_reported)
         best = (Source { article: article.id, position }, how)
         best_resemblance = resemblance
-        best_filed = article.filed
+        best_reported = other_reported
       }
     }
   }

@@ -54,7 +54,9 @@ pub fn assess(article: Article, read: [Article]) -> Entry {
 
   Entry {
     article,
-    verdicts: article.body.sentences.map(sentence => novelty.judge(sentence, article.filed, read)),
+    verdicts: article.body.sentences.map(
+      sentence => novelty.judge(sentence, article.first_reported(sentence), read)
+    ),
   }
 }
 
