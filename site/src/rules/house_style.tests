@@ -76,6 +76,12 @@ test "a mark that changes a figure is never lost" {
     ("The water rose 6'.", "The water rose 6\"."),
     ("It cost 1234,567 euros.", "It cost 1,234,567 euros."),
     ("It cost 1.234,567 euros.", "It cost 1.234567 euros."),
+    ("It makes 5 mW.", "It makes 5 MW."),
+    ("The line carries 100Mb/s.", "The line carries 100MB/s."),
+    ("Profit was (£4m).", "Profit was £4m."),
+    ("The water rose 6''.", "The water rose 6'."),
+    ("Rooms 3—5 are shut.", "Rooms 3, 5 are shut."),
+    ("Of the two hundred fifty were hurt.", "Of the two hundred, fifty were hurt."),
   )
   expect are_both_shown(changed, seen)
 }
