@@ -86,6 +86,38 @@ test "a mark that changes a figure is never lost" {
   expect are_both_shown(changed, seen)
 }
 
+test "no two units are the same, even if only a capital tells them apart" {
+  var units = List<Text>()
+  for prefix in ["", "m", "M", "p", "P", "k", "K", "µ"] {
+    for unit in ["W", "b", "B", "s", "S", "Wh", "bps", "Bps", "Ω"] { units.push("{prefix}{unit}") }
+  }
+
+  frame = each("It is 5_.", "It is 5 _ now.", "It is 1,500.5\u{a0}_.", "Five _, he said.", "5 (_)")
+  expect_answer_key(units.join("\n"), frame)
+}
+
+test "nothing that's written around a figure to change it is lost" {
+  forms = "_ (_) -_ +_ (-_) _' _'' _\" ._ _% (_%) <_ >_".split_text(" ")
+  figure = each("4", "£4", "4,000", "4.5")
+  expect_answer_key(forms.map(form => form.replace("_", figure)).join("\n"), "It was _ in all.")
+}
+
+test "two figures never run together, whatever mark is between them" {
+  (first, second) = each(("two hundred", "fifty"), ("3", "5"))
+  joined = Sentence("Of {first} {second} fell.")
+  listed = Sentence("Of {first}, {second} fell.")
+  var ignored = "", commas = ""
+  for code in 0..0x2100 {
+    mark = Char.of(u32(code)) else continue
+    if mark.is_space() or mark == '\u{a0}' { continue }
+    if Sentence("Of {first}{mark} {second} fell.").repeats(joined) { ignored.push_char(mark) }
+    if Sentence("Of {first}{mark}{second} fell.").repeats(listed) { commas.push_char(mark) }
+  }
+
+  // After a digit a quote may be a unit, and between two a dash may make a range.
+  expect (ignored, commas) == if first == "3" { ("", "") } else { ("\"'‘’“”", "—") }
+}
+
 test "a contraction is its verb and a \"not\", and never the verb alone" {
   regular = "is are was were has have had do does did could should would might must need ought dare"
   var key = "can\ncan't = cannot = can not\nwill\nwon't = will not\nshall\nshan't = shall not"
