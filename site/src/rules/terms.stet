@@ -16,51 +16,72 @@ const digits = ascii_set("0123456789")
 // The words of one sentence, whose end counts as a pause even if there's no full stop.
 pub fn words_of(text: Str) -> List<Word> {
   all_written = text.words().list()
-  var words = List<Word>(), before: Term? = none
+  var words = List<Word>(), context = Context {}
   for i, written in all_written {
-    terms =
-      terms_of(if i == all_written.size - 1 { "{written} ." } else { written }, before: before)
-    if terms.last() is some(last) { before = copy last }
+    is_last = i == all_written.size - 1
+    terms = context.read(if is_last { "{written} ." } else { written })
     words.push(Word { written, terms })
   }
 
   words
 }
 
-// A word can have no terms, as "the" does, or several, as "isn't" and "£4m" do. `before` is the
-// last term so far in its sentence.
-fn terms_of(written: Str, before: Term? = none) -> List<Term> {
+// The last term so far in a sentence, and whether there has been a pause since.
+type Context { last: Term? = none, has_paused: Bool = false }
+
+// A word can have no terms, as "the" does, or several, as "isn't" and "£4m" do.
+fn Context.read(edit self, written: Str) -> List<Term> {
   var terms = List<Term>()
-  for piece in plain_spelling(with_minus_sign(written)).words() {
+  for piece in plain_marks(with_figure_dash(written)).words() {
     opened = piece.trim_start_chars(opening)
     bare = opened.trim_end_chars(closing)
+    (front, back) = (piece[..piece.size - opened.size], opened[bare.size..])
+    is_after_figure = @last?.kind == Kind.figure
+    may_be_unit = is_after_figure and not @has_paused
+    own = spelled_out(unicode.lower(bare)).words().list().filter_map(word => classify(word))
 
     // "No 1" is short for "number 1", and mustn't be read as "no one".
-    is_numbered = (terms.last() else before)?.text == "no" and has_digit(bare)
-    if is_numbered or has_pause(piece[..piece.size - opened.size]) {
-      note_pause(edit terms, before)
+    if has_pause(front) or (@last?.text == "no" and has_digit(bare)) { @pause(edit terms) }
+
+    // "Two hundred, fifty" is two figures, and "two hundred fifty" is one.
+    if is_after_figure and @has_paused and own.first()?.kind == Kind.figure {
+      @add(edit terms, mark(","))
     }
 
-    for word in spelled_out(bare).words() {
-      if classify(word) is some(term) { terms.push(term) }
+    // In accounts, a figure in brackets is a loss.
+    if front.has('(') and has_digit(bare) { @add(edit terms, mark("(")) }
+    for term in own { @add(edit terms, term) }
+
+    // A scale, such as the "M" of "£4M", has been spelled out already.
+    is_scale = own.any(term => vocabulary.is_amount(term.text))
+    if not is_scale and unit_in_capitals(bare, may_be_unit) is some(unit) {
+      @add(edit terms, mark(unit))
     }
 
-    if feet_or_inches(piece) is some(mark) { terms.push(Term { text: mark, kind: :hedge }) }
-    if bare.is_empty() or has_pause(opened[bare.size..]) { note_pause(edit terms, before) }
+    if feet_or_inches(bare, back) is some(unit) { @add(edit terms, mark(unit)) }
+    if bare.is_empty() or has_pause(back) { @pause(edit terms) }
   }
 
-  if written.has('?') { terms.push(Term { text: "?", kind: :hedge }) }
+  if written.has('?') { @add(edit terms, mark("?")) }
   terms
 }
 
-fn has_pause(marks: Str) -> Bool { marks.bytes.any(mark => mark is not '"' | '\'') }
+fn Context.add(edit self, edit terms: List<Term>, term: Term) {
+  terms.push(term)
+  @last = term
+  @has_paused = false
+}
 
 // A pause is all that tells "No, ferries are running" from "No ferries are running".
-fn note_pause(edit terms: List<Term>, before: Term?) {
-  if (terms.last() else before)?.kind == Kind.negation {
-    terms.push(Term { text: ",", kind: :hedge })
-  }
+fn Context.pause(edit self, edit terms: List<Term>) {
+  if @last?.kind == Kind.negation { @add(edit terms, mark(",")) }
+  @has_paused = true
 }
+
+// Something that isn't a word, but mustn't be lost or cut.
+fn mark(text: Str) -> Term { Term { text, kind: :hedge } }
+
+fn has_pause(marks: Str) -> Bool { marks.bytes.any(mark => mark is not '"' | '\'') }
 
 // Whether a word is followed by a comma or a like pause.
 pub fn ends_clause(written: Str) -> Bool {
@@ -81,7 +102,11 @@ fn plain_spelling(written: Str) -> Text {
   spec lower = unicode.lower(written)
   claim if lower.bytes.all(byte => byte < 0x80) { result == lower }
 
-  unicode.lower(written)
+  plain_marks(unicode.lower(written))
+}
+
+fn plain_marks(written: Str) -> Text {
+  written
     .replace("’", "'")
     .replace("‘", "'")
     .replace("“", "\"")
@@ -91,19 +116,33 @@ fn plain_spelling(written: Str) -> Text {
     .replace("\u{feff}", "")
 }
 
-// A dash at the front of a figure may be its sign.
-fn with_minus_sign(written: Str) -> Text {
+// A dash at the front of a figure may be its sign, and one between two figures may make a range.
+fn with_figure_dash(written: Str) -> Text {
   (before, some(after)) = written.cut_text("—") else return written
-  is_sign = has_digit(after) and plain_spelling(before).trim_start_chars(opening).is_empty()
-  if is_sign { "{before}−{after}" } else { written }
+  if not has_digit(after) { return written }
+  if has_digit(before) and not before.ends_with("\u{a0}") { return "{before}–{after}" }
+  if plain_marks(before).trim_start_chars(opening).is_empty() {
+    "{before}−{after}"
+  } else {
+    written
+  }
 }
 
-// A quote straight after a digit may be its unit, as in 6' and 6".
-fn feet_or_inches(piece: Str) -> Str? {
-  bare = piece.trim_end_chars(closing)
+// Capitals matter in a unit, as in "5mW" and "5 MW".
+fn unit_in_capitals(bare: Str, may_be_unit: Bool) -> Str? {
+  unit = match bare.cut_in(digits) {
+    (_, some(rest)) => rest.trim_start_chars(ascii_set("0123456789,."))
+    (_, none) => if may_be_unit { bare } else { return none }
+  }
+
+  if unit == unicode.lower(unit) { none } else { unit }
+}
+
+// Quotes straight after a digit may be its unit, as in 6', 6" and 6''.
+fn feet_or_inches(bare: Str, back: Str) -> Str? {
   if not (try bare.bytes.last()).is_digit() { return none }
-  mark = piece[bare.size..].first_bytes(1)
-  if mark is "'" | "\"" { mark } else { none }
+  quotes = back[..back.bytes.skip(0, ascii_set("\"'"))]
+  if quotes.is_empty() { none } else { quotes }
 }
 
 fn spelled_out(word: Str) -> Text {

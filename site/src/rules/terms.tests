@@ -1,3 +1,8 @@
+fn terms_of(written: Str) -> List<Term> {
+  var context = Context {}
+  context.read(written)
+}
+
 fn texts(written: Str) -> List<Text> { terms_of(written).map(term => term.text) }
 fn kinds(written: Str) -> List<Kind> { terms_of(written).map(term => term.kind) }
 
@@ -19,7 +24,7 @@ test "two spellings of a figure are the same figure" {
 
 test "whatever changes a figure's value is kept" {
   figure = each("-3", "+3", "−3", ".5", "1.5", "1,5", "1,5000", "$4", "4m", "5:40", "3-1", "½")
-  expect texts("({figure}),") == [figure]
+  expect texts("[{figure}],") == [figure]
 }
 
 // The characters that make no difference when they're put in place of the "_" in `frame`, apart
@@ -37,7 +42,7 @@ fn ignored_in(frame: Str) -> Text {
 }
 
 test "only quotes, brackets and stops come off a figure" {
-  expect ignored_in("_12") == "\"'([‘’“”"
+  expect ignored_in("_12") == "\"'[‘’“”"
   expect ignored_in("1_2") == ""
   expect ignored_in("12_") == "!),.:;]—"
 }
