@@ -15,6 +15,16 @@ test "not every full stop ends a sentence" {
   expect split(text) == [[text]]
 }
 
+test "an answer, an entry in a fact box or the rest of a name isn't hidden on its own" {
+  (text, seen) = each(
+    ("Is it open? Not yet.", "Is it open? Yes, since noon. Is the tunnel open? Not yet."),
+    ("Dead\n\n12", "Dead\n\n3\n\nHurt\n\n12"),
+    ("Calif. Governor vetoes 12.", "Calif. Governor vetoes 3. Fla. Governor vetoes 12."),
+    ("Men back ex-Gov. Hood by 12.", "Men back ex-Gov. Hood by 3. Women back ex-Gov. Hood by 12."),
+  )
+  expect not is_hidden(text, seen)
+}
+
 // If the sentence were cut at `middle`, she would have seen both of its pieces.
 fn is_hidden_in_pieces(middle: Str, seen: Str, changed: Str) -> Bool {
   is_hidden("Dead{middle}{changed}.", "Dead{middle}{seen}. Hurt{middle}{changed}.")
