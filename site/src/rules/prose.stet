@@ -33,9 +33,11 @@ fn unwrapped(text: Str) -> List<List<Text>> {
 
 // The words of each sentence in a paragraph.
 fn sentences(words: [Text]) -> List<List<Text>> {
-  // No word is lost or moved, and a sentence only ends at a stop or with its paragraph.
+  // No word is lost or moved, and a sentence only ends at a stop or with its paragraph. A question
+  // is never parted from its answer.
   claim result.flat_map(run => run) == words
   claim every i in 1..result.size { result[i - 1].last() is some(word) and has_stop(word) }
+  claim every i in 1..result.size { result[i - 1].last() is some(word) and not word.has('?') }
 
   var found = List<List<Text>>(), open = List<Text>()
   for word in words {

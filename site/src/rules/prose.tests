@@ -52,6 +52,20 @@ test "nor is one that has more words after it" {
   expect not is_hidden_in_pieces(middle, seen, changed)
 }
 
+test "nor is the answer to a question, however long it is and wherever it starts" {
+  middle = "{each("?", "?”", "?)", "?!")}{each(" ", "\n", "\n\n")}"
+  (seen, changed) = each(("Yes, it is", "Not yet"), ("About 3 are", "About 12 are"), ("3", "12"))
+  expect not is_hidden_in_pieces(middle, seen, changed)
+}
+
+test "nor is the entry under a label in a fact box" {
+  frame = each("_", "_ people", "_ people.", "At least _", "£_m")
+  (seen, changed) = each(("3", "12"), ("Three", "Twelve"), ("Some", "No"))
+  if frame == "£_m" and seen != "3" { return }
+  box = "Dead\n\n{frame.replace("_", seen)}\n\nHurt\n\n{frame.replace("_", changed)}"
+  expect not is_hidden("Dead\n\n{frame.replace("_", changed)}", box)
+}
+
 test "a figure stays with any full stop before it, and so does a small letter" {
   text = each("See para. 12 of it.", "It cost Rs. 400 each.", "He cried “Stop!” (not twice).")
   expect split(text) == [[text]]
@@ -61,8 +75,15 @@ test "no common abbreviation ends a sentence" {
   abbreviations = """
     Mr Mrs Ms Dr St Jr Lt Sgt Ltd Prof Gov Sen Rep Pres Rev Hon Gen Col Maj Capt Adm Det Insp Supt
     Inc Co Corp Bros Dept Ave Jan Feb Mar Apr Jun Jul Aug Sep Sept Oct Nov Dec etc approx e.g U.S U.K
+    Ala Ariz Ark Calif Colo Conn Del Fla Ga Ill Ind Kan Ky La Mass Md Mich Minn Miss Mo Mont Neb Nev
+    Okla Ore Pa Tenn Va Vt Wash Wis Wyo Mon Tue Tues Wed Thu Thur Thurs Fri Sat Amb Atty Brig Cmdr
+    Cllr Messrs Mme Mlle Sec Assn Univ Hwy Fig Vol É
     """
-  for word in abbreviations.words() { expect split("Ask {word}. Hood now.")[0].size == 1 }
+  front = each("", "ex-", "him—", "him\u{a0}", "(")
+  for word in abbreviations.words() {
+    expect split("Ask {front}{word}. Hood now.")[0].size == 1
+    expect split("ASK {front}{word.upper_ascii()}. HOOD NOW.")[0].size == 1
+  }
 }
 
 test "no mark but a full stop, a question mark or an exclamation mark ends a sentence" {
