@@ -1,5 +1,6 @@
 // Splits running text into paragraphs and sentences. A sentence that's cut in two can be hidden a
 // piece at a time, as "Jan. 12" is by "Jan. 3" and "Feb. 12". So when in doubt, this doesn't cut.
+import unicode
 import ./sentence { Sentence }
 import ./terms { ends_clause, has_digit, words_of }
 import ./vocabulary
@@ -19,7 +20,8 @@ fn unwrapped(text: Str) -> List<List<Text>> {
   for line in text.split_text("\n") {
     words = line.words().list()
     if open.last() is some(last) and words.first() is some(next) {
-      is_heading = is_after_blank and not ends_clause(last) and not is_bare_answer(next)
+      leads_on = ends_clause(last) or last.has('?') or starts_small(next) or is_entry(line)
+      is_heading = is_after_blank and not leads_on
       if is_heading or ends_sentence(last, next) { found.push(replace(edit open, [])) }
     }
 
@@ -52,21 +54,22 @@ fn sentences(words: [Text]) -> List<List<Text>> {
   found
 }
 
-// Whether a word ends in a full stop, a "!" or a "?", apart from any closing quotes and brackets.
+// Whether a word ends in a full stop or a "!", apart from any closing quotes and brackets.
 spec fn has_stop(word: Str) -> Bool {
   bare = word.trim_suffix("”").trim_suffix("’").trim_end_chars(ascii_set("\"')]"))
-  bare.ends_with(".") or bare.ends_with("!") or bare.ends_with("?")
+  bare.ends_with(".") or bare.ends_with("!")
 }
 
 fn ends_sentence(word: Str, next: Str) -> Bool {
-  bare = without_closing(word)
-  if not (bare.ends_with(".") or bare.ends_with("!") or bare.ends_with("?")) { return false }
-  if without_opening(next).get(0) is some('a'..='z') or is_bare_answer(next) { return false }
-  stem = without_opening(bare).strip_suffix(".") else return true
+  if not ends_in_stop(word) or word.has('?') { return false }
+  if starts_small(next) or is_bare_answer(next) { return false }
+  stem = without_opening(without_closing(word)).strip_suffix(".") else return true
 
   // Any short word may be an abbreviation when a figure follows, as in "para. 12".
   not is_abbreviation(stem) and not has_digit(next)
 }
+
+fn starts_small(word: Str) -> Bool { without_opening(word).get(0) is some('a'..='z') }
 
 fn without_opening(word: Str) -> Str {
   word.trim_prefix("“").trim_prefix("‘").trim_start_chars(opening)
@@ -76,16 +79,31 @@ fn without_closing(word: Str) -> Str {
   word.trim_suffix("”").trim_suffix("’").trim_end_chars(closing)
 }
 
+fn ends_in_stop(text: Str) -> Bool {
+  bare = without_closing(text)
+  bare.ends_with(".") or bare.ends_with("!")
+}
+
+fn has_fact(text: Str) -> Bool {
+  words_of(text).any(word => word.terms.any(term => term.kind is :figure | :negation))
+}
+
 // A sentence such as "No." or "Twelve." means nothing without the one before it.
-fn is_bare_answer(word: Str) -> Bool {
-  bare = without_closing(word)
-  (bare.ends_with(".") or bare.ends_with("!"))
-    and words_of(word).any(it => it.terms.any(term => term.kind is :figure | :negation))
+fn is_bare_answer(word: Str) -> Bool { ends_in_stop(word) and has_fact(word) }
+
+// Nor does a line such as "12 people" or "At least 12" without its label in a fact box.
+fn is_entry(line: Str) -> Bool {
+  has_fact(if ends_in_stop(line.trim()) { line.trim().cut(' ').0 } else { line })
 }
 
 fn is_abbreviation(stem: Str) -> Bool {
-  is_initial = stem.size == 1 and stem[0] is 'A'..='Z'
-  has_no_vowel = stem.lower_ascii().bytes.all(letter => consonants.has(letter))
+  // This is the "Gov" of "ex-Gov".
+  (_, word) = unicode.split_suffix_where(stem, c => c is not '-' | '—' | '\u{a0}')
+  first = word.first_chars(1)
+  is_initial = word == first and first != unicode.lower(first)
+  has_no_vowel = word.lower_ascii().bytes.all(letter => consonants.has(letter))
   is_dotted = stem.cut_last('.') is (_, some(end)) and not has_digit(end)  // "p.m." or "so..."
-  is_initial or has_no_vowel or is_dotted or vocabulary.is_abbreviation(stem)
+  is_listed = vocabulary.is_abbreviation(word.lower_ascii())
+    or vocabulary.is_abbreviation(first + word[first.size..].lower_ascii())
+  is_initial or has_no_vowel or is_dotted or is_listed
 }

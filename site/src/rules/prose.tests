@@ -6,7 +6,7 @@ fn split(text: Str) -> List<List<Text>> {
 
 test "text is split into paragraphs and sentences" {
   expect split("It shut. Why? 14 cracks!\n\n“It is safe.” He left")
-    == [["It shut.", "Why?", "14 cracks!"], ["“It is safe.”", "He left"]]
+    == [["It shut.", "Why? 14 cracks!"], ["“It is safe.”", "He left"]]
   expect split(" \n").is_empty()
 }
 
@@ -59,7 +59,7 @@ test "nor is the answer to a question, however long it is and wherever it starts
 }
 
 test "nor is the entry under a label in a fact box" {
-  frame = each("_", "_ people", "_ people.", "At least _", "£_m")
+  frame = each("_", "_ people", "_ people.", "At least _", "about _ people.", "£_m")
   (seen, changed) = each(("3", "12"), ("Three", "Twelve"), ("Some", "No"))
   if frame == "£_m" and seen != "3" { return }
   box = "Dead\n\n{frame.replace("_", seen)}\n\nHurt\n\n{frame.replace("_", changed)}"
@@ -86,14 +86,14 @@ test "no common abbreviation ends a sentence" {
   }
 }
 
-test "no mark but a full stop, a question mark or an exclamation mark ends a sentence" {
+test "no mark but a full stop or an exclamation mark ends a sentence" {
   var ends = ""
   for code in 0..0x3100 {
     mark = Char.of(u32(code)) else continue
     if split("It rained{mark} Then it snowed.").flat_map(it => it).size > 1 { ends.push_char(mark) }
   }
 
-  expect ends == "!.?"
+  expect ends == "!."
 }
 
 test "an ordinary sentence does end, whatever its last word" {

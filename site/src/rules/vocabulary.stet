@@ -38,7 +38,16 @@ pub fn is_abbreviation(word: Str) -> Bool {
   word is "Prof" | "Gov" | "Sen" | "Rep" | "Pres" | "Rev" | "Hon" | "Gen" | "Col" | "Maj" | "Capt"
     | "Adm" | "Det" | "Insp" | "Supt" | "Inc" | "Co" | "Corp" | "Bros" | "Dept" | "Ave" | "Jan"
     | "Feb" | "Mar" | "Apr" | "Jun" | "Jul" | "Aug" | "Sep" | "Sept" | "Oct" | "Nov" | "Dec" | "etc"
-    | "approx"
+    | "approx" | "Mon" | "Tue" | "Tues" | "Wed" | "Thu" | "Thur" | "Thurs" | "Fri" | "Sat" | "Amb"
+    | "Atty" | "Brig" | "Messrs" | "Mme" | "Mlle" | "Sec" | "Assn" | "Univ" | "Hwy" | "Fig" | "Vol"
+    or is_state(word)
+}
+
+// American wire reports shorten the names of states.
+fn is_state(word: Str) -> Bool {
+  word is "Ala" | "Ariz" | "Ark" | "Calif" | "Colo" | "Conn" | "Del" | "Fla" | "Ga" | "Ill" | "Ind"
+    | "Kan" | "Ky" | "La" | "Mass" | "Mich" | "Minn" | "Miss" | "Mo" | "Mont" | "Neb" | "Nev" | "Okla"
+    | "Ore" | "Pa" | "Tenn" | "Va" | "Wash" | "Wis" | "Wyo"
 }
 
 const small_numbers: List<Text> = [
