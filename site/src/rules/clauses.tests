@@ -14,6 +14,18 @@ test "moving a clause never pairs a figure or a negation with something else" {
   )
 }
 
+test "even one that the vocabulary doesn't know" {
+  (first, second) = each(
+    ("two-thirds agreed", "one-third agreed"),
+    ("no-one died", "many died"),
+    ("schools are open", "schools are closed"),
+  )
+  expect are_both_shown(
+    "In Leeds, {first}, in York, {second}.",
+    "{first} in York, {second} in Leeds.",
+  )
+}
+
 test "nor does it reach across two statements" {
   expect are_both_shown("3 hurt, 12 dead.", "Dead: 3, hurt: 12.")
   expect are_both_shown("In Leeds, 3 died. 12 died.", "3 died. 12 died in Leeds.")
