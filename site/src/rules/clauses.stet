@@ -57,6 +57,9 @@ pub fn split(words: [Word]) -> List<Clause> {
 pub fn wordings(parts: [Clause]) -> List<List<Term>> {
   claim every wording in result { is_in_order(wording, terms_in(parts)) }
 
+  // Whatever the words are, a clause never ends up beside one that it wasn't beside before.
+  claim if parts.size != 2 { result == [terms_in(parts)] }
+
   if not can_move(parts) { return [joined(parts)] }
   [joined(parts), starting_from(parts, 1), starting_from(parts, parts.size - 1)]
 }
