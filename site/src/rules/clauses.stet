@@ -52,33 +52,20 @@ pub fn split(words: [Word]) -> List<Clause> {
   found
 }
 
-// The sentence as it stands, then with its first clause moved to the end, and with its last moved
-// to the front. That makes "It closed, police said" the same as "Police said it closed".
+// The sentence as it stands and, if it has two clauses, with those swapped. That makes "It closed,
+// police said" the same as "Police said it closed". Moving one of several would make "In Leeds, 3
+// died, in York, 12 died" the same as "3 died in York, 12 died in Leeds".
 pub fn wordings(parts: [Clause]) -> List<List<Term>> {
+  claim not result.is_empty()
   claim every wording in result { is_in_order(wording, terms_in(parts)) }
 
   // Whatever the words are, a clause never ends up beside one that it wasn't beside before.
   claim if parts.size != 2 { result == [terms_in(parts)] }
 
-  if not can_move(parts) { return [joined(parts)] }
-  [joined(parts), starting_from(parts, 1), starting_from(parts, parts.size - 1)]
-}
-
-// The clauses from position `first` on, and then those before it.
-fn starting_from(parts: [Clause], first: Int) -> List<Term> {
-  require 0 <= first <= parts.size
-  claim is_in_order(result, terms_in(parts))
-
-  (front, back) = (joined(parts[..first]), joined(parts[first..]))
+  if parts.size != 2 or parts.any(part => part.has_break) { return [joined(parts)] }
+  (front, back) = (joined(parts[..1]), joined(parts[1..]))
   prove back + front == terms_in(parts)[front.size..] + terms_in(parts)[..front.size]
-  back + front
-}
-
-// Moving a clause past several could pair a figure or a negation with another one. That would make
-// "In Leeds, 3 died, in York, 12 died" the same as "3 died in York, 12 died in Leeds".
-fn can_move(parts: [Clause]) -> Bool {
-  if parts.size < 2 or parts.any(part => part.has_break) { return false }
-  parts.size == 2 or parts.all(is_plain)
+  [joined(parts), back + front]
 }
 
 fn is_plain(part: Clause) -> Bool { part.terms.all(term => term.kind == :word) }
