@@ -49,6 +49,16 @@ test "nor is a clause that limits or overturns the rest" {
   }
 }
 
+test "cutting a clause doesn't give a figure or a negation to something else" {
+  (text, seen) = each(
+    ("Police arrested John Smith, 45.", "Police arrested John Smith, who attacked Jones, 45."),
+    ("The toll is £12.", "The toll, for lorries, is £12."),
+    ("12 people died on the bridge.", "Last year, 12 people died on the bridge."),
+    ("No ferries are running.", "On Sundays, no ferries are running."),
+  )
+  expect not is_hidden(text, seen)
+}
+
 // Every way to put some or all of `items` in a row.
 fn arrangements(items: [Text]) -> List<List<Text>> {
   var found = List<List<Text>>()
