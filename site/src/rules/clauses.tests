@@ -59,6 +59,34 @@ test "cutting a clause doesn't give a figure or a negation to something else" {
   expect not is_hidden(text, seen)
 }
 
+test "a figure or a negation is never cut loose from the clause before it" {
+  middle = each("who attacked Jones", "and questioned Jones", "the brother of Jones", "then Jones")
+  end = each("45", "aged 45", "who is 45", "now forty-five", "who was not hurt", "with no injuries")
+  start = "Police in the town have arrested John Smith"
+  expect not is_hidden("{start}, {end}.", "{start}, {middle}, {end}.")
+}
+
+test "a clause that says where, when or for whom is never cut, wherever it stands" {
+  scopes: List<Text> = [
+    "for lorries", "in York", "on Sundays", "at night", "to walkers", "from Monday", "by then",
+    "after dark", "before noon", "during storms", "since May", "under this plan", "with a permit",
+    "per axle", "among locals", "outside town", "when it rains", "where it floods",
+    "while it lasts", "last year", "next week", "this month", "today", "yesterday", "tomorrow",
+    "previously",
+  ]
+  scope = scopes[each(0..scopes.size)]
+  (subject, rest) = ("the old road bridge", each("is £12 to cross", "is not free", "is closed"))
+  seen =
+    each("{scope}, {subject} {rest}", "{subject}, {scope}, {rest}", "{subject} {rest}, {scope}")
+  expect not is_hidden("{subject} {rest}", seen)
+}
+
+test "an aside that only describes something can be cut beside a figure or a negation" {
+  aside = each("a city landmark", "which is old", "built of steel")
+  rest = each("is £12 to cross", "was not closed", "has 14 cracks", "will not open")
+  expect is_hidden("The old road bridge {rest}.", "The old road bridge, {aside}, {rest}.")
+}
+
 // Every way to put some or all of `items` in a row.
 fn arrangements(items: [Text]) -> List<List<Text>> {
   var found = List<List<Text>>()
