@@ -81,10 +81,18 @@ pub fn shortenings(parts: [Clause]) -> List<List<Term>> {
     is_aside = 2 * part.terms.size < size
       and is_plain(part)
       and not part.terms.any(term => vocabulary.is_proviso(term.text))
+      and not (part.terms.first() is some(term) and vocabulary.sets_scope(term.text))
+      and can_follow_a_cut(parts[i + 1..])
     if is_aside { found.append(wordings_without(parts, i)) }
   }
 
   found
+}
+
+// A later figure or negation may be about the clause that's cut, as in "Police held Smith, who hit
+// Jones, 45". It isn't if the sentence picks up again with its verb, as in "Smith, a cook, is 45".
+fn can_follow_a_cut(rest: [Clause]) -> Bool {
+  rest.all(is_plain) or (joined(rest).first() is some(term) and vocabulary.is_auxiliary(term.text))
 }
 
 fn wordings_without(parts: [Clause], aside: Int) -> List<List<Term>> {

@@ -111,11 +111,6 @@ test "no single word can be moved or cut" {
 
 test "with a figure or a negation, clauses only swap when there are two" {
   fact = each("12 died", "none died")
-  expect hidden_arrangements(["on monday", fact, "police said"], ", ") == [
-    "on monday, {fact}",
-    "on monday, {fact}, police said",
-    "{fact}, on monday",
-    "{fact}, police said",
-    "police said, {fact}",
-  ]
+  expect hidden_arrangements(["on monday", fact, "police said"], ", ")
+    == ["on monday, {fact}", "on monday, {fact}, police said", "{fact}, on monday"]
 }

@@ -24,6 +24,19 @@ pub fn is_proviso(word: Str) -> Bool {
     | "scarcely" | "seldom" | "rarely" | "false" | "falsely" | "untrue" | "wrong" | "wrongly"
 }
 
+// A clause that starts with one of these says where, when or for whom the rest is true, so it isn't
+// an aside either. "The toll is £12" doesn't repeat "The toll, for lorries, is £12".
+pub fn sets_scope(word: Str) -> Bool {
+  word is "for" | "in" | "on" | "at" | "to" | "from" | "by" | "with" | "per" | "among" | "under"
+    | "over" | "within" | "outside" | "between" | "after" | "before" | "during" | "since" | "when"
+    | "where" | "while" | "last" | "next" | "this" | "today" | "yesterday" | "tomorrow" | "previously"
+}
+
+pub fn is_auxiliary(word: Str) -> Bool {
+  word is "is" | "are" | "was" | "were" | "has" | "have" | "had" | "do" | "does" | "did" | "will"
+    | "would" | "can" | "could" | "may" | "might" | "must" | "should"
+}
+
 // These are figures that have no usual spelling in digits.
 pub fn is_amount(word: Str) -> Bool {
   word is "hundred" | "hundreds" | "thousand" | "thousands" | "million" | "millions" | "billion"
