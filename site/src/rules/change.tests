@@ -9,3 +9,8 @@ test "swapping two figures is a change of figure" {
   (seen, swapped) = (Sentence("They won 3 and lost 5."), Sentence("They won 5 and lost 3."))
   expect between(seen, swapped) == :figure
 }
+
+test "a figure that grows a word, or is part of one, has changed" {
+  (before, after) = each(("two", "two hundred"), ("£4", "£4m"), ("a two-year", "a five-year"))
+  expect between(Sentence("He got {before} in all."), Sentence("He got {after} in all.")) == :figure
+}
