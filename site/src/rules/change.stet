@@ -35,10 +35,25 @@ pub fn between(seen: Sentence, sentence: Sentence, is_earlier: Bool = false) -> 
 }
 
 // A figure that's only added or cut is a detail, and not a correction.
-fn has_changed_figure(before: Sentence, after: Sentence) -> Bool {
-  if before.figures.size == after.figures.size { return before.figures != after.figures }
-  before.figures.any(figure => not after.figures.has(figure))
-    and after.figures.any(figure => not before.figures.has(figure))
+fn has_changed_figure(seen: Sentence, sentence: Sentence) -> Bool {
+  (before, after) = (numbers(seen), numbers(sentence))
+  if before.size == after.size { return before != after }
+  before.any(number => not after.has(number)) and after.any(number => not before.has(number))
+}
+
+// Figures that stand side by side make one number, as in "two hundred".
+fn numbers(sentence: Sentence) -> List<Text> {
+  var found = List<Text>(), open = ""
+  for term in sentence.terms {
+    if term.kind == :figure {
+      open.add(" {term.text}")
+    } else if not open.is_empty() {
+      found.push(replace(edit open, ""))
+    }
+  }
+
+  if not open.is_empty() { found.push(open) }
+  found
 }
 
 pub data Piece { text: Text, differs: Bool }

@@ -214,5 +214,6 @@ fn classify(word: Str) -> Term? {
   if vocabulary.is_filler(word) { return none }
   if vocabulary.is_amount(word) { return Term { text: word, kind: :figure } }
   if vocabulary.spelled_number(word) is some(n) { return Term { text: "{n}", kind: :figure } }
+  if vocabulary.holds_number(word) { return Term { text: word, kind: :figure } }
   Term { text: word, kind: if vocabulary.is_hedge(word) { :hedge } else { :word } }
 }

@@ -7,7 +7,7 @@ pub fn is_filler(word: Str) -> Bool { word is "the" | "that" | "also" | "meanwhi
 
 pub fn is_negation(word: Str) -> Bool {
   word is "no" | "not" | "never" | "none" | "nobody" | "nothing" | "nowhere" | "neither" | "nor"
-    | "without" | "deny" | "denies" | "denied"
+    | "no-one" | "without" | "deny" | "denies" | "denied"
 }
 
 // These make a statement uncertain, so a sentence that drops one says more than it did.
@@ -42,7 +42,15 @@ pub fn is_amount(word: Str) -> Bool {
   word is "hundred" | "hundreds" | "thousand" | "thousands" | "million" | "millions" | "billion"
     | "billions" | "trillion" | "dozen" | "dozens" | "half" | "quarter" | "twice" | "double"
     | "triple" | "first" | "second" | "third" | "fourth" | "fifth" | "sixth" | "seventh" | "eighth"
-    | "ninth" | "tenth"
+    | "ninth" | "tenth" | "eleventh" | "twelfth" | "thirteenth" | "fourteenth" | "fifteenth"
+    | "sixteenth" | "seventeenth" | "eighteenth" | "nineteenth" | "twentieth" | "thirtieth"
+    | "fortieth" | "fiftieth" | "sixtieth" | "seventieth" | "eightieth" | "ninetieth" | "hundredth"
+}
+
+// Whether there's a number inside a word, as in "two-year", "twenty-first" or "¾-mile".
+pub fn holds_number(word: Str) -> Bool {
+  word.split_text("-").any(part => is_amount(part) or spelled_number(part) is not none)
+    or word.char_list().any(c => c is '¼'..='¾' | '⅐'..='⅞')
 }
 
 // A full stop after one of these doesn't end a sentence. Those with no vowel, such as "Mr", needn't
