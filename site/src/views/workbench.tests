@@ -47,3 +47,35 @@ test "the boxes can be emptied, and the example put back" {
   tab.click("Put the example back")
   expect tab.texts(css(".count")) == ["4 new of 6 sentences"]
 }
+
+test "her texts outlast a reload, so the link still leads to the same sentence" {
+  tab = open_tab("/try")
+  tab.type(first, "It rained. It snowed.")
+  tab.type(second, "It snowed.")
+  tab.click(css("a.repeat"))
+  tab.reload()
+  expect tab.texts(css("#spotlight")) == ["It snowed."]
+}
+
+test "a paste that's too long isn't cut short and called a repeat" {
+  tab = open_tab("/try")
+  padding = "It rained all day long in the town and everybody got wet. ".repeat(345)
+  for (box, end) in [(first, "The toll is 3."), (second, "The toll is 12.")] {
+    tab.type(box, "")
+    tab.paste(box, padding + end)
+    expect tab.value(box).ends_with(end)
+  }
+
+  expect tab.count(css(".count")) == 0
+  expect tab.texts(css("[role=alert].too-long"))
+    == ["That’s too long to compare. Cut each text to 20,000 characters."]
+}
+
+test "putting the example back asks first, if she'd lose something" {
+  tab = open_tab("/try")
+  tab.type(second, "It snowed.")
+  tab.click("Put the example back")
+  expect tab.value(second) == "It snowed."
+  tab.click("Replace them")
+  expect tab.texts(css(".count")) == ["4 new of 6 sentences"]
+}
