@@ -71,6 +71,40 @@ test "a paste that's too long isn't cut short and called a repeat" {
     == ["That’s too long to compare. Cut each text to 20,000 characters."]
 }
 
+test "each text is compared in full up to the limit, however many bytes that takes" {
+  (box, extra) = (each(first, second), each(0, 1))
+  tab = open_tab("/try")
+  tab.type(box, "")
+  tab.paste(box, "é".repeat(20_000 + extra))
+  expect (tab.count(css(".count")), tab.count(css(".too-long"))) == (1 - extra, extra)
+}
+
+type Interruption = reload | other_screen | other_tab | follow_link | decline_example
+
+test "nothing that she does away from the boxes changes them" {
+  set_time_limit(120s)
+  var tab = open_tab("/try")
+  tab.type(first, "It rained. It snowed.")
+  tab.type(second, "It snowed.")
+  for step in [each(0..5), each(0..5)].map(i => Interruption.all[i]) {
+    match step {
+      :reload => tab.reload()
+      :other_screen => {
+        tab.click("Reading list")
+        tab.click("Try to fool it")
+      }
+      :other_tab => tab = open_tab(tab.address())
+      :follow_link => tab.click(css("a.repeat"))
+      :decline_example => {
+        tab.click("Put the example back")
+        tab.press("escape")
+      }
+    }
+
+    expect (tab.value(first), tab.value(second)) == ("It rained. It snowed.", "It snowed.")
+  }
+}
+
 test "putting the example back asks first, if she'd lose something" {
   tab = open_tab("/try")
   tab.type(second, "It snowed.")
