@@ -20,12 +20,18 @@ textarea {
   font: 1rem / 1.45 var(--serif);
 }
 
-.result {
+.result,
+.too-long {
   margin-bottom: 1rem;
   padding: 1.1rem clamp(0.75rem, 2vw, 1.5rem) 0.6rem;
   border: 1px solid var(--border);
   border-radius: 10px;
   background: var(--sheet);
+}
+
+.too-long {
+  padding-bottom: 1.1rem;
+  color: var(--changed-text);
 }
 
 header {

@@ -1,5 +1,8 @@
 // A screen for trying the matcher on any two texts.
+import json { Json }
 import router
+import storage
+import widgets/dialog
 import ../rules/article { Article, Body }
 import ../rules/novelty { Source }
 import ../rules/ranking
@@ -21,11 +24,14 @@ const example_next = """
 // This is a long article. Every sentence is compared with every other as she types.
 const most_characters = 20_000
 
-var seen_text: Text = example_seen
-var next_text: Text = example_next
+data Texts { seen: Text, next: Text }
+Texts is Json
 
-live seen = pasted("the first text", @seen_text)
-live next = ranking.assess(pasted("the second text", @next_text), [@seen])
+const example = Texts { seen: example_seen, next: example_next }
+
+live saved = storage.slot("texts", example)
+live texts = @saved.value
+live is_too_long = max(@texts.seen.char_count(), @texts.next.char_count()) > most_characters
 
 fn pasted(name: Str, text: Str) -> Article {
   Article { id: name, topic: "", outlet: name, filed: "", headline: "", body: Body(text) }
@@ -39,9 +45,17 @@ pub view Workbench(sentence: Int? = none) at "/try" in Layout {
     if sentence is not none { router.replace("/try") }
   }
 
-  fn restore_example() {
-    @seen_text = example_seen
-    @next_text = example_next
+  action restore_example() {
+    skip if running
+
+    if not (@texts.seen.is_blank() and @texts.next.is_blank()) {
+      detail = "The example will take the place of what’s in both boxes."
+      if not await dialog.confirm("Replace your texts?", detail: detail, accept: "Replace them") {
+        return
+      }
+    }
+
+    @saved.set(example)
     forget_spotlight()
   }
 
@@ -54,16 +68,33 @@ pub view Workbench(sentence: Int? = none) at "/try" in Layout {
     <label>
       "Say you’ve read this"
       <textarea
-        maxlength={most_characters}
-        value={edit @seen_text}
-        on.input={forget_spotlight()}
+        value={@texts.seen}
+        on.input={
+          @saved.change(it => it.seen = copy value)
+          forget_spotlight()
+        }
       ></textarea>
     </label>
     <label>
       "And then you open this"
-      <textarea maxlength={most_characters} value={edit @next_text}></textarea>
+      <textarea value={@texts.next} on.input={@saved.change(it => it.next = copy value)}></textarea>
     </label>
   </div>
+  if @is_too_long {
+    <p class="too-long" role="alert">
+      "That’s too long to compare. Cut each text to {most_characters.with_commas()} characters."
+    </p>
+  } else {
+    <Comparison spotlight={sentence}/>
+  }
+  <button disabled={@texts == example} on.click={restore_example()}>"Put the example back"</button>
+  <Method/>
+}
+
+view Comparison(spotlight: Int?) {
+  live seen = pasted("the first text", @texts.seen)
+  live next = ranking.assess(pasted("the second text", @texts.next), [@seen])
+
   <section class="result">
     <header>
       <Tally entry={@next}/>
@@ -71,18 +102,11 @@ pub view Workbench(sentence: Int? = none) at "/try" in Layout {
     </header>
     if @next.verdicts.is_empty() { <p class="muted">"Write something in the second box."</p> }
     <Annotated entry={@next} read={[@seen]} link={address}/>
-    if sentence is not none {
+    if spotlight is not none {
       <h2>"Where you saw it"</h2>
-      <PlainText body={@seen.body} spotlight={sentence}/>
+      <PlainText body={@seen.body} spotlight={spotlight}/>
     }
   </section>
-  <button
-    disabled={@seen_text == example_seen and @next_text == example_next}
-    on.click={restore_example()}
-  >
-    "Put the example back"
-  </button>
-  <Method/>
 }
 
 view Method() {
