@@ -38,6 +38,14 @@ test "each repeat links to its own original, in whichever paragraph that is" {
   expect tab.texts(css("#spotlight")) == [original]
 }
 
+test "a link works again after she has gone back up to it" {
+  tab = open_tab("/try")
+  for _ in 0..2 {
+    tab.click("The birds were last seen near the station.")
+    expect tab.is_focused(css("#spotlight"))
+  }
+}
+
 test "the boxes can be emptied, and the example put back" {
   tab = open_tab("/try")
   expect tab.is_disabled("Put the example back")
