@@ -46,6 +46,29 @@ test "a link works again after she has gone back up to it" {
   }
 }
 
+test "any link brings its sentence into view, whichever was followed before it" {
+  links: List<(Text, Text)> = [
+    (css("a.repeat", text: "It rained."), "It rained."),
+    (css("a.repeat", text: "It snowed."), "It snowed."),
+    (css(".note a"), "The toll is 3."),
+  ]
+  tab = open_tab("/try")
+  tab.resize(800, 600)
+  tab.type(first, "It rained. It snowed. The toll is 3.")
+  tab.type(second, "")
+  tab.paste(second, "It rained. It snowed. The toll is 12.\n{"More news came.\n".repeat(40)}")
+
+  has_mouse = each(false, true)
+
+  // This has each link after each, itself included.
+  for i in [0, 0, 1, 1, 2, 2, 0, 2, 1, 0] {
+    (link, original) = links[i]
+    if has_mouse { tab.click(link) } else { tab.press_in(link, "enter") }
+    expect tab.texts(css("#spotlight:focus")) == [original]
+    expect 0.0 <= tab.bounding_box(css("#spotlight")).y < 600.0
+  }
+}
+
 test "the boxes can be emptied, and the example put back" {
   tab = open_tab("/try")
   expect tab.is_disabled("Put the example back")
