@@ -37,7 +37,7 @@ fn pasted(name: Str, text: Str) -> Article {
   Article { id: name, topic: "", outlet: name, filed: "", headline: "", body: Body(text) }
 }
 
-fn address(source: Source) -> Href { "/try?sentence={source.position}" }
+fn address(source: Source) -> Href { "/try?sentence={source.position}#spotlight" }
 
 pub view Workbench(sentence: Int? = none) at "/try" in Layout {
   // The outline was for the text as it stood, so it goes when that's edited.
