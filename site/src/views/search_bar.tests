@@ -16,6 +16,12 @@ test "a topic narrows the list, and words narrow it further" {
   expect tab.texts(css("[aria-pressed=true]")) == ["Estuary whale"]
 }
 
+test "a full stop or a pair of quotes doesn't spoil a search" {
+  tab = open_tab("/")
+  tab.type(field, each("bridge", "bridge.", "‘bridge’"))
+  expect tab.count(css(".entry")) == 31
+}
+
 test "a search that finds nothing offers a way out" {
   tab = open_tab("/")
   tab.click("Attic painting")
