@@ -14,3 +14,19 @@ test "every word has to be there, and the topic too" {
   expect not is_found(each("ice", "police whale"))
   expect is_found("police", topic: "Bridge") and not is_found("police", topic: "Whale")
 }
+
+test "no mark around a word makes a difference, in the search or in the article" {
+  marks = "!\"#$%&'()*+,-./:;<=>?@[\\]^_\{|}~£€‘’“”«»–—…".char_list()
+  for mark in marks {
+    for word in ["{mark}police", "police{mark}", "{mark}police{mark}"] {
+      expect is_found(word) and not is_found(word.replace("police", "ice"))
+      expect Search { words: "police" }.matches(sample("Gazette", "Ask {word} now."))
+    }
+  }
+}
+
+test "a figure keeps its point, and a comma or a dash parts two words" {
+  article = sample("Gazette", "It is 4.2 metres—too low.")
+  found = ["4.2", "low,metres", "too", "42", "2.4"].map(words => Search { words }.matches(article))
+  expect found == [true, true, true, false, false]
+}
