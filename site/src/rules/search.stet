@@ -1,6 +1,8 @@
 import json { Json }
 import text_search
+import unicode
 import ./article { Article }
+import ./terms { has_digit }
 
 pub data Search { topic: Text? = none, words: Text = "" }
 pub Search is Json
@@ -18,10 +20,19 @@ pub fn Search.matches(self, article: Article) -> Bool {
 
 // Every word comes after a space, so that a search for "ice" doesn't find "police".
 fn searchable(text: Str) -> Text {
-  var plain = " {text_search.fold(text)}".replace(",", "").replace("’", "'")
-  for mark in ["“", "”", "\"", "-", "£", "?", "!"] { plain = plain.replace(mark, " ") }
+  var plain = ""
+  for word in unicode.split_where(text_search.fold(text), c => not is_in_word(c)) {
+    bare = unicode.trim_where(word, c => not is_letter_or_digit(c)).replace("’", "'")
+    plain.add(" {bare.replace(",", if has_digit(bare) { "" } else { " " })}")
+  }
+
   plain
 }
+
+fn is_letter_or_digit(c: Char) -> Bool { c.is_digit() or unicode.is_letter(c) }
+
+// These marks only count in the middle of a word, as in "4.2", "38,000" and "city’s".
+fn is_in_word(c: Char) -> Bool { is_letter_or_digit(c) or c is '.' | ',' | '\'' | '’' }
 
 // The topics, in the order that they first appear.
 pub fn topics(articles: [Article]) -> List<Text> {
