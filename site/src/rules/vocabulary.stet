@@ -29,7 +29,8 @@ pub fn is_proviso(word: Str) -> Bool {
 pub fn sets_scope(word: Str) -> Bool {
   word is "for" | "in" | "on" | "at" | "to" | "from" | "by" | "with" | "per" | "among" | "under"
     | "over" | "within" | "outside" | "between" | "after" | "before" | "during" | "since" | "when"
-    | "where" | "while" | "last" | "next" | "this" | "today" | "yesterday" | "tomorrow" | "previously"
+    | "where" | "while" | "last" | "next" | "this" | "today" | "yesterday" | "tomorrow"
+    | "previously"
 }
 
 pub fn is_auxiliary(word: Str) -> Bool {
@@ -57,18 +58,19 @@ pub fn holds_number(word: Str) -> Bool {
 // be listed.
 pub fn is_abbreviation(word: Str) -> Bool {
   word is "Prof" | "Gov" | "Sen" | "Rep" | "Pres" | "Rev" | "Hon" | "Gen" | "Col" | "Maj" | "Capt"
-    | "Adm" | "Det" | "Insp" | "Supt" | "Inc" | "Co" | "Corp" | "Bros" | "Dept" | "Ave" | "Jan"
-    | "Feb" | "Mar" | "Apr" | "Jun" | "Jul" | "Aug" | "Sep" | "Sept" | "Oct" | "Nov" | "Dec" | "etc"
-    | "approx" | "Mon" | "Tue" | "Tues" | "Wed" | "Thu" | "Thur" | "Thurs" | "Fri" | "Sat" | "Amb"
-    | "Atty" | "Brig" | "Messrs" | "Mme" | "Mlle" | "Sec" | "Assn" | "Univ" | "Hwy" | "Fig" | "Vol"
+      | "Adm" | "Det" | "Insp" | "Supt" | "Inc" | "Co" | "Corp" | "Bros" | "Dept" | "Ave" | "Jan"
+      | "Feb" | "Mar" | "Apr" | "Jun" | "Jul" | "Aug" | "Sep" | "Sept" | "Oct" | "Nov" | "Dec"
+      | "etc" | "approx" | "Mon" | "Tue" | "Tues" | "Wed" | "Thu" | "Thur" | "Thurs" | "Fri" | "Sat"
+      | "Amb" | "Atty" | "Brig" | "Messrs" | "Mme" | "Mlle" | "Sec" | "Assn" | "Univ" | "Hwy"
+      | "Fig" | "Vol"
     or is_state(word)
 }
 
 // American wire reports shorten the names of states.
 fn is_state(word: Str) -> Bool {
   word is "Ala" | "Ariz" | "Ark" | "Calif" | "Colo" | "Conn" | "Del" | "Fla" | "Ga" | "Ill" | "Ind"
-    | "Kan" | "Ky" | "La" | "Mass" | "Mich" | "Minn" | "Miss" | "Mo" | "Mont" | "Neb" | "Nev" | "Okla"
-    | "Ore" | "Pa" | "Tenn" | "Va" | "Wash" | "Wis" | "Wyo"
+    | "Kan" | "Ky" | "La" | "Mass" | "Mich" | "Minn" | "Miss" | "Mo" | "Mont" | "Neb" | "Nev"
+    | "Okla" | "Ore" | "Pa" | "Tenn" | "Va" | "Wash" | "Wis" | "Wyo"
 }
 
 const small_numbers: List<Text> = [
