@@ -12,6 +12,24 @@ test "the example has one of everything" {
   expect tab.texts(css("mark.changed strong")) == ["aren’t", "13"]
 }
 
+fn is_dimmed(text: Str, seen: Str) -> Bool {
+  tab = open_tab("/try")
+  tab.type(first, seen)
+  tab.type(second, text)
+  dimmed = tab.texts(css("a.repeat"))
+  expect dimmed + tab.texts(css(".copy mark")) == [text]
+  not dimmed.is_empty()
+}
+
+test "a cut aside only makes a repeat of a sentence with no figure or negation" {
+  expect not is_dimmed("The toll is £12.", "The toll, lorries aside, is £12.")
+  expect not is_dimmed("The bridge is not open.", "The bridge, lorries aside, is not open.")
+  expect is_dimmed(
+    "The mayor has called a meeting.",
+    "The mayor, Tobias Wren, has called a meeting.",
+  )
+}
+
 test "a repeat in her own text links to the original, until she edits that" {
   tab = open_tab("/try")
   tab.type(first, "It rained. Rates rose to 5%.")
