@@ -87,6 +87,31 @@ test "an aside that only describes something can be cut beside a figure or a neg
   expect is_hidden("The old road bridge {rest}.", "The old road bridge, {aside}, {rest}.")
 }
 
+test "no clause is cut beside a figure or a negation, whatever it says and wherever it stands" {
+  aside = each("lorries aside", "a city landmark", "which is old", "built of steel", "police said")
+  frame = each(
+    "ASIDE, the old road bridge _",
+    "the old road bridge, ASIDE, _",
+    "the old road bridge — ASIDE — _",
+    "the old road bridge _, ASIDE",
+  )
+  facts: List<Text> = [
+    "is £12 to cross", "has fourteen cracks", "is the first of its kind", "has a two-year lease",
+    "was not closed", "won’t open", "has no tolls", "is open without charge",
+  ]
+  for rest in facts + ["is closed to traffic"] {
+    is_repeat =
+      is_hidden("the old road bridge {rest}", frame.replace("ASIDE", aside).replace("_", rest))
+    expect is_repeat == not facts.has(rest)
+  }
+}
+
+test "a hedge after a cut needs the sentence to pick up with its verb" {
+  expect is_hidden("The old road bridge may close.", "The old road bridge, a landmark, may close.")
+  start = "Police in the town have arrested John Smith"
+  expect not is_hidden("{start}, allegedly drunk.", "{start}, who hit Jones, allegedly drunk.")
+}
+
 // Every way to put some or all of `items` in a row.
 fn arrangements(items: [Text]) -> List<List<Text>> {
   var found = List<List<Text>>()

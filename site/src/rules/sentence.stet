@@ -58,6 +58,11 @@ pub fn Sentence.repeats(self, seen: Sentence) -> Bool {
     every term in @terms { seen.terms.has(term) }
   }
 
+  // Any word may say what a figure or a negation is about, so beside one, no word is missing either.
+  claim if result and @terms.any(term => term.kind is :figure | :negation) {
+    is_permutation(@terms, seen.terms)
+  }
+
   // The words are in the same order, apart from a run moved between the ends or an aside that's
   // cut.
   claim if result {
