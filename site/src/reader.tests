@@ -15,14 +15,15 @@ type Step =
   | reload
 
 // The facts in each article on the takeover, copied by hand from rovers.txt, so that this model
-// owes nothing to the matcher. A fact after a "+" is an aside that the article didn't cut.
+// owes nothing to the matcher. A fact after a "+" is an aside that the article didn't cut. The
+// deal has a figure, so with its aside it's another fact.
 const facts: List<(Text, Text)> = [
-  ("Fans buy Averil Rovers for £3.2m", "deal+year fans ground debt chair+trust table"),
+  ("Fans buy Averil Rovers for £3.2m", "long-deal fans ground debt chair+trust table"),
   ("Rovers saved by their supporters", "deal chair fans table"),
-  ("Supporters take over at Anchor Park", "deal+year ground fans debt chair+trust"),
+  ("Supporters take over at Anchor Park", "long-deal ground fans debt chair+trust"),
   ("Rovers’ youngest owner is six days old", "deal fans ivy vote table"),
   ("Rovers’ small print leaves out the stadium", "no-ground rent more-debt deal fans"),
-  ("Fans own the club but not the ground", "deal+year no-ground more-debt chair table"),
+  ("Fans own the club but not the ground", "long-deal no-ground more-debt chair table"),
   ("Rovers deal: the key points", "deal fans no-ground more-debt"),
 ]
 

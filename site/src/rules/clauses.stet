@@ -58,6 +58,7 @@ pub fn split(words: [Word]) -> List<Clause> {
 pub fn wordings(parts: [Clause]) -> List<List<Term>> {
   claim not result.is_empty()
   claim every wording in result { is_in_order(wording, terms_in(parts)) }
+  claim every wording in result { is_permutation(wording, terms_in(parts)) }
 
   // Whatever the words are, a clause never ends up beside one that it wasn't beside before.
   claim if parts.size != 2 { result == [terms_in(parts)] }
@@ -70,10 +71,13 @@ pub fn wordings(parts: [Clause]) -> List<List<Term>> {
 
 fn is_plain(part: Clause) -> Bool { part.terms.all(term => term.kind == :word) }
 
-// The wordings that are left when one clause is cut for space.
+// The wordings that are left when one clause is cut for space. There are none if the sentence has a
+// figure or a negation, since any clause may limit that, as in "The toll, lorries aside, is £12".
 pub fn shortenings(parts: [Clause]) -> List<List<Term>> {
   claim every wording in result { is_cut_from(wording, terms_in(parts)) }
+  claim if terms_in(parts).any(term => term.is_fact()) { result.is_empty() }
 
+  if joined(parts).any(term => term.is_fact()) { return [] }
   if parts.size > most_clauses_to_shorten or parts.any(part => part.has_break) { return [] }
   size = joined(parts).size
   var found = List<List<Term>>()
@@ -89,8 +93,8 @@ pub fn shortenings(parts: [Clause]) -> List<List<Term>> {
   found
 }
 
-// A later figure or negation may be about the clause that's cut, as in "Police held Smith, who hit
-// Jones, 45". It isn't if the sentence picks up again with its verb, as in "Smith, a cook, is 45".
+// A later hedge may be about the clause that's cut, as in "Police held Smith, who hit Jones,
+// allegedly". It isn't if the sentence picks up with its verb, as in "Smith, a cook, may be held".
 fn can_follow_a_cut(rest: [Clause]) -> Bool {
   rest.all(is_plain) or (joined(rest).first() is some(term) and vocabulary.is_auxiliary(term.text))
 }

@@ -42,10 +42,12 @@ test "nor is a clause that limits or overturns the rest" {
     except excluding apart besides but or only until least most less more plus minus almost nearly
     barely hardly scarcely seldom rarely false falsely untrue wrong wrongly not never 12 twelve if
     """
-  short = "There were no injuries to anyone in the crash."
-  expect is_hidden(short, "There were no injuries to anyone, luckily drivers, in the crash.")
+  amount = each("no", "slight")
+  start = "There were {amount} injuries to people"
+  short = "{start} in the crash."
+  expect is_hidden(short, "{start}, luckily drivers, in the crash.") == (amount == "slight")
   for word in provisos.words() {
-    expect are_both_shown(short, "There were no injuries to anyone, {word} drivers, in the crash.")
+    expect are_both_shown(short, "{start}, {word} drivers, in the crash.")
   }
 }
 
@@ -79,12 +81,6 @@ test "a clause that says where, when or for whom is never cut, wherever it stand
   seen =
     each("{scope}, {subject} {rest}", "{subject}, {scope}, {rest}", "{subject} {rest}, {scope}")
   expect not is_hidden("{subject} {rest}", seen)
-}
-
-test "an aside that only describes something can be cut beside a figure or a negation" {
-  aside = each("a city landmark", "which is old", "built of steel")
-  rest = each("is £12 to cross", "was not closed", "has 14 cracks", "will not open")
-  expect is_hidden("The old road bridge {rest}.", "The old road bridge, {aside}, {rest}.")
 }
 
 test "no clause is cut beside a figure or a negation, whatever it says and wherever it stands" {
@@ -137,5 +133,7 @@ test "no single word can be moved or cut" {
 test "with a figure or a negation, clauses only swap when there are two" {
   fact = each("12 died", "none died")
   expect hidden_arrangements(["on monday", fact, "police said"], ", ")
-    == ["on monday, {fact}", "on monday, {fact}, police said", "{fact}, on monday"]
+    == ["on monday, {fact}, police said"]
+  expect hidden_arrangements([fact, "police said"], ", ")
+    == ["{fact}, police said", "police said, {fact}"]
 }

@@ -85,7 +85,7 @@ fn ends_in_stop(text: Str) -> Bool {
 }
 
 fn has_fact(text: Str) -> Bool {
-  words_of(text).any(word => word.terms.any(term => term.kind is :figure | :negation))
+  words_of(text).any(word => word.terms.any(term => term.is_fact()))
 }
 
 // A sentence such as "No." or "Twelve." means nothing without the one before it.

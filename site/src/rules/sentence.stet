@@ -17,7 +17,9 @@ pub type Sentence {
   claim @negations == of_kind(@terms, :negation)
   claim not @wordings.is_empty()
   claim every wording in @wordings { clauses.is_in_order(wording, @terms) }
+  claim every wording in @wordings { is_permutation(wording, @terms) }
   claim every wording in @shortenings { clauses.is_cut_from(wording, @terms) }
+  claim if @terms.any(term => term.is_fact()) { @shortenings.is_empty() }
 
 pub fn Sentence.new(text: Str) -> Sentence {
   words = words_of(text)
@@ -58,7 +60,7 @@ pub fn Sentence.repeats(self, seen: Sentence) -> Bool {
     every term in @terms { seen.terms.has(term) }
   }
 
-  // Any word may say what a figure or a negation is about, so beside one, no word is missing either.
+  // Any word may say what a figure or a negation is about, so beside one, none is missing.
   claim if result and @terms.any(term => term.kind is :figure | :negation) {
     is_permutation(@terms, seen.terms)
   }

@@ -7,6 +7,8 @@ pub type Kind = word | figure | negation | hedge
 pub data Term { text: Text, kind: Kind }
 pub data Word { written: Text, terms: List<Term> }
 
+pub fn Term.is_fact(self) -> Bool { @kind is :figure | :negation }
+
 // Only punctuation that's known to be harmless comes off. Signs and currency symbols stay, as does
 // a full stop at the start, which may be a decimal point.
 const opening = ascii_set("\"'([")

@@ -16,8 +16,8 @@ pub fn is_hedge(word: Str) -> Bool {
     | "reportedly" | "claim" | "claims" | "claimed" | "?"
 }
 
-// These limit or overturn the rest of a sentence, so a clause that has one isn't an aside. "There
-// were no injuries" doesn't repeat "There were no injuries, except to drivers".
+// These limit or overturn the rest of a sentence, so a clause that has one isn't an aside. "The
+// road is open" doesn't repeat "The road is open, except to lorries".
 pub fn is_proviso(word: Str) -> Bool {
   word is "except" | "excluding" | "apart" | "besides" | "but" | "or" | "only" | "until" | "least"
     | "most" | "less" | "more" | "plus" | "minus" | "almost" | "nearly" | "barely" | "hardly"
@@ -25,7 +25,7 @@ pub fn is_proviso(word: Str) -> Bool {
 }
 
 // A clause that starts with one of these says where, when or for whom the rest is true, so it isn't
-// an aside either. "The toll is £12" doesn't repeat "The toll, for lorries, is £12".
+// an aside either. "The road is closed" doesn't repeat "The road, for lorries, is closed".
 pub fn sets_scope(word: Str) -> Bool {
   word is "for" | "in" | "on" | "at" | "to" | "from" | "by" | "with" | "per" | "among" | "under"
     | "over" | "within" | "outside" | "between" | "after" | "before" | "during" | "since" | "when"

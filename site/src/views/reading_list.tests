@@ -9,20 +9,20 @@ const wire = "Fans buy Averil Rovers for £3.2m"
 test "the times and totals are as counted by hand" {
   tab = open_tab("/reading-list")
   tab.click("Rovers takeover")
-  expect tab.texts(css(".time")) == ["54 s", "52 s", "38 s"]
+  expect tab.texts(css(".time")) == ["54 s", "59 s", "38 s"]
   expect tab.texts(css(".count"))
     == ["6 new of 6 sentences", "5 new of 5 sentences", "5 new of 5 sentences"]
   expect tab.texts(css(".totals"))
-    == ["3 articles to go, in 2 min 24 s: 11 new sentences to read, and 5 repeats to skip."]
+    == ["3 articles to go, in 2 min 31 s: 12 new sentences to read, and 4 repeats to skip."]
   expect tab.texts(css(".later mark.changed"))
     == ["The sale does not include the club’s ground at Anchor Park."]
   tab.click("2 min")
   expect tab.texts(css("h1")) == ["Your next 2 minutes"]
   tab.click(next)
   expect tab.texts(css(".totals"))
-    == ["1 article to go, in 52 s: 3 new sentences to read, and 2 repeats to skip."]
+    == ["1 article to go, in 59 s: 4 new sentences to read, and 1 repeat to skip."]
   expect [1, 2, 3].map(i => tab.attribute(css(".timeline i:nth-child({i})"), "style") else "")
-    == ["flex-grow: 54;", "flex-grow: 52;", "flex-grow: 14;"]
+    == ["flex-grow: 54;", "flex-grow: 59;", "flex-grow: 7;"]
   tab.click(next)
   expect tab.is_visible("1 article still has something new.")
 }
@@ -47,7 +47,7 @@ test "a later article says how much of it will be repeats by then" {
   tab = open_tab("/reading-list")
   tab.click("Rovers takeover")
   expect tab.texts(css(".later .forecast"))
-    == ["2 repeats once you’ve read those above", "3 repeats once you’ve read those above"]
+    == ["1 repeat once you’ve read those above", "3 repeats once you’ve read those above"]
   expect tab.count(css(".current .forecast")) == 0
 }
 
@@ -72,7 +72,7 @@ test "nothing is dimmed until she has read what it repeats" {
   tab.click("Rovers takeover")
   expect tab.texts(css(".current h2")) == [wire] and tab.count(css("a.repeat")) == 0
   tab.click(next)
-  expect tab.count(css("a.repeat")) == 2
+  expect tab.count(css("a.repeat")) == 1
   tab.click("Mark unread: {wire}")
   expect tab.texts(css(".current h2")) == [wire] and tab.count(css("a.repeat")) == 0
 }
@@ -98,7 +98,7 @@ test "a link in the reading list can lead to an article that the search leaves o
   tab.type("Search the day’s news", "maternity")
   tab.click("Reading list")
   articles = by_headline([wire, "Rovers’ youngest owner is six days old"])
-  expect audit_article(tab, articles[1], articles[..1]) == 3
+  expect audit_article(tab, articles[1], articles[..1]) == 2
 }
 
 test "a skipped article doesn't count as seen, and can be brought back" {

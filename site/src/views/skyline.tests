@@ -17,10 +17,10 @@ test "each column is drawn from its own article's sentences" {
   expect heights(tab, 5) == ["0", "45", "0", "0"]
   tab.click("Mark read: Fans buy Averil Rovers for £3.2m")
   expect heights(tab, 1) == ["0", "0", "0", "12"] and tab.count(css(".is-read")) == 1
-  expect heights(tab, 2) == ["0", "0", "0", "8"]
-  expect heights(tab, 5) == ["18", "9", "0", "4"]
+  expect heights(tab, 2) == ["0", "9", "0", "6"]
+  expect heights(tab, 5) == ["18", "18", "0", "2"]
   expect tab.attribute(css(".tower:nth-child(5)"), "data-tip")
-    == "The Ledger: Rovers’ small print leaves out the stadium (3 new)"
+    == "The Ledger: Rovers’ small print leaves out the stadium (4 new)"
   tab.click(css(".tower:nth-child(5)"))
   expect tab.address() == "/articles/rovers-takeover-the-ledger"
 }

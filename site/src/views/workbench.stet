@@ -115,7 +115,7 @@ view Method() {
       <h2>"What counts as a repeat"</h2>
       <p>
         "The same words in the same order, give or take house style, a clause moved from one end to "
-        "the other, or an aside that’s been cut."
+        "the other, or an aside that’s been cut from a sentence with no number or negation."
       </p>
     </section>
     <section>
