@@ -30,6 +30,15 @@ test "a cut aside only makes a repeat of a sentence with no figure or negation" 
   )
 }
 
+test "\"not that safe\" doesn't hide \"not safe\", though another \"that\" can be dropped" {
+  seen = each("The bridge is not that safe.", "The bridge isn't that safe.")
+  expect not is_dimmed("The bridge is not safe.", seen)
+  expect is_dimmed(
+    "Police said the bridge is not safe.",
+    "Police said that the bridge is not safe.",
+  )
+}
+
 test "a repeat in her own text links to the original, until she edits that" {
   tab = open_tab("/try")
   tab.type(first, "It rained. Rates rose to 5%.")
