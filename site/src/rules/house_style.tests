@@ -126,6 +126,21 @@ test "a contraction is its verb and a \"not\", and never the verb alone" {
   expect_answer_key(each(written, written.upper_ascii()), "We _ reopen.")
 }
 
+test "\"that\" counts straight after any way to write \"not\", and nowhere else" {
+  denial = each("is not", "is NOT", "is “not”", "isn't", "isn’t", "ISN’T", "won’t", "cannot")
+  that = each(" that", " That", " “that”", "\u{a0}that")
+  key = """
+    {denial} safe = that {denial} safe = {denial} safe that = {denial} the safe
+    {denial}{that} safe = {denial} that safe = that {denial} that safe = {denial} that the safe
+    {denial}, safe = {denial}, that safe
+    {denial} that, safe
+    {denial} very safe = {denial} very that safe
+    is safe = is{that} safe
+    is never safe = is never{that} safe
+    """
+  expect_answer_key(key, each("It _.", "Police said it _ at night.", "It _, police said."))
+}
+
 test "a word that turns or weakens a sentence is never dropped, or taken for another" {
   turns = """
     no not never none nobody nothing nowhere neither nor without barely hardly scarcely seldom
