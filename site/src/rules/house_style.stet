@@ -56,7 +56,13 @@ spec fn swaps_ending(word: Str, ending: Str, other: Str, other_ending: Str) -> B
   word.strip_suffix(ending) is some(stem) and other == "{stem}{other_ending}"
 }
 
-pub spec fn is_dropped(word: Str) -> Bool { word is "the" | "that" | "also" | "meanwhile" }
+pub spec fn is_dropped(word: Str, is_after_not: Bool) -> Bool {
+  match word {
+    "the" | "also" | "meanwhile" => true
+    "that" => not is_after_not
+    else => false
+  }
+}
 
 // Whether `word` may be read as `usual`, which is another word or several.
 pub spec fn is_synonym(word: Str, usual: Str) -> Bool {

@@ -40,7 +40,11 @@ fn Context.read(edit self, written: Str) -> List<Term> {
     (front, back) = (piece[..piece.size - opened.size], opened[bare.size..])
     is_after_figure = @last?.kind == Kind.figure
     may_be_unit = is_after_figure and not @has_paused
-    own = spelled_out(unicode.lower(bare)).words().list().filter_map(word => classify(word))
+    is_after_not = @last?.text == "not"
+    own = spelled_out(unicode.lower(bare))
+      .words()
+      .list()
+      .filter_map(word => classify(word, is_after_not))
 
     // "No 1" is short for "number 1", and mustn't be read as "no one".
     if has_pause(front) or (@last?.text == "no" and has_digit(bare)) { @pause(edit terms) }
@@ -74,9 +78,10 @@ fn Context.add(edit self, edit terms: List<Term>, term: Term) {
   @has_paused = false
 }
 
-// A pause is all that tells "No, ferries are running" from "No ferries are running".
+// A pause is all that tells "No, ferries are running" from "No ferries are running". The same goes
+// for "Not that, ferries are running", and "that" is only ever a term after "not".
 fn Context.pause(edit self, edit terms: List<Term>) {
-  if @last?.kind == Kind.negation { @add(edit terms, mark(",")) }
+  if @last?.kind == Kind.negation or @last?.text == "that" { @add(edit terms, mark(",")) }
   @has_paused = true
 }
 
@@ -193,7 +198,7 @@ fn without_separators(figure: Str) -> Text {
 pub fn has_digit(word: Str) -> Bool { word.bytes.any(byte => byte.is_digit()) }
 
 // Returns none for a word that carries no news.
-fn classify(word: Str) -> Term? {
+fn classify(word: Str, is_after_not: Bool) -> Term? {
   // A figure or a negation is never passed over, or mistaken for another kind of word.
   claim if word.bytes.any(byte => '0' <= byte <= '9') {
     result == Term { text: word, kind: :figure }
@@ -201,7 +206,7 @@ fn classify(word: Str) -> Term? {
 
   claim if vocabulary.is_negation(word) { result == Term { text: word, kind: :negation } }
 
-  claim (result is none) == house_style.is_dropped(word)
+  claim (result is none) == house_style.is_dropped(word, is_after_not)
 
   // A word keeps its spelling, unless it names a number. Then it becomes that number and no other.
   claim if result is some(term) {
@@ -213,7 +218,7 @@ fn classify(word: Str) -> Term? {
 
   if has_digit(word) { return Term { text: word, kind: :figure } }
   if vocabulary.is_negation(word) { return Term { text: word, kind: :negation } }
-  if vocabulary.is_filler(word) { return none }
+  if vocabulary.is_filler(word, is_after_not) { return none }
   if vocabulary.is_amount(word) { return Term { text: word, kind: :figure } }
   if vocabulary.spelled_number(word) is some(n) { return Term { text: "{n}", kind: :figure } }
   if vocabulary.holds_number(word) { return Term { text: word, kind: :figure } }

@@ -2,8 +2,11 @@
 import ./house_style
 
 // These carry no news, so adding or dropping one doesn't make a sentence new. "A" isn't one,
-// since it can be a number, and it's all that tells "a few" from "few".
-pub fn is_filler(word: Str) -> Bool { word is "the" | "that" | "also" | "meanwhile" }
+// since it can be a number, and it's all that tells "a few" from "few". Nor is the "that" of
+// "not that safe", which says less than "not safe".
+pub fn is_filler(word: Str, is_after_not: Bool) -> Bool {
+  word is "the" | "also" | "meanwhile" or (word == "that" and not is_after_not)
+}
 
 pub fn is_negation(word: Str) -> Bool {
   word is "no" | "not" | "never" | "none" | "nobody" | "nothing" | "nowhere" | "neither" | "nor"
