@@ -1,5 +1,6 @@
 import ../rules/ranking
 import ../rules/sentence { Sentence }
+import ../rules/updates
 
 test "thirty outlets cover the bridge, and no two articles share an id" {
   articles = load()
@@ -105,6 +106,35 @@ test "a sentence is called an earlier version just when she has read a later one
           expect verdict.is_correction() == (version > newest)
         }
       }
+    }
+  }
+}
+
+test "each of the day's sentences is overtaken by just the last version of its fact" {
+  set_time_limit(120s)
+  file = files[each(0..files.size)]
+  key = versions(file)
+  edition = load()
+  articles = edition.filter(article => file.starts_with(article.topic))
+  for article in articles {
+    for sentence in article.body.sentences {
+      update = updates.latest_version(sentence, article, edition)
+      (fact, version) = key.get(sentence.text) else {
+        expect update is none
+        continue
+      }
+
+      last = (fact, key.values().filter(it => it.0 == fact).map(it => it.1).max() else version)
+      expect (update is none) == (version == last.1)
+      found = update else continue
+
+      // A story's file has its articles in the order that they were filed.
+      first = articles.first_where(it => it.body.sentences.any(own => key.get(own.text) == last))
+        else panic("no article has {last.0}")
+      expect (found.article, found.outlet, found.filed) == (first.id, first.outlet, first.filed)
+      expect first.body.sentences[found.position] == found.latest
+      expect key.get(found.latest.text) == last
+      expect found.is_reversal() == found.latest.text.contains(" not ")
     }
   }
 }

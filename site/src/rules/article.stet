@@ -31,9 +31,11 @@ pub fn Article.traced_to(self, story: [Article]) -> Article {
   Article { ..self, borrowed }
 }
 
-// Either of the two may be the one that has had an aside cut.
-fn Article.reports(self, sentence: Sentence) -> Bool {
-  @body.sentences.any(own => sentence.repeats(own) or own.repeats(sentence))
+pub fn Article.reports(self, sentence: Sentence) -> Bool { @position_of(sentence) is not none }
+
+// Where this article has a sentence. Either of the two may be the one that has had an aside cut.
+pub fn Article.position_of(self, sentence: Sentence) -> Int? {
+  @body.sentences.find_where(own => sentence.repeats(own) or own.repeats(sentence))
 }
 
 pub data Body { sentences: List<Sentence>, paragraphs: List<Paragraph> }

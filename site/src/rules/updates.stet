@@ -1,0 +1,126 @@
+// Finds the later reports that overtake a sentence. Nothing that counts, ranks or plans uses this.
+import ./article { Article }
+import ./change
+import ./sentence { Sentence }
+
+// The latest version of a sentence, and where that was first reported.
+pub type Update {
+  pub readonly overtaken: Sentence,
+  pub readonly latest: Sentence,
+  pub readonly article: Text,
+  pub readonly position: Int,
+  pub readonly outlet: Text,
+  pub readonly filed: Text,
+}
+
+pub fn Update.is_reversal(self) -> Bool { change.between(@overtaken, @latest) == :negation }
+
+// A sentence, with its story and the time when it was first reported.
+data Version { sentence: Sentence, topic: Text, reported: Text }
+
+fn version_of(sentence: Sentence, article: Article) -> Version {
+  Version { sentence, topic: article.topic, reported: article.first_reported(sentence) }
+}
+
+fn Version.overtakes(self, other: Version) -> Bool {
+  @topic == other.topic
+    and @reported > other.reported
+    and change.resemblance(@sentence, other.sentence) >= change.least_resemblance
+    and change.between(other.sentence, @sentence).is_correction()
+}
+
+// Whether anything in the edition overtakes a sentence of `article`.
+spec fn is_overtaken(sentence: Sentence, article: Article, edition: [Article]) -> Bool {
+  any source in edition {
+    any later in source.body.sentences {
+      version_of(later, source).overtakes(version_of(sentence, article))
+    }
+  }
+}
+
+// Whether `update` quotes, names and leads to the first article on `topic` to have `sentence`.
+spec fn is_first_report(
+  update: Update,
+  sentence: Sentence,
+  topic: Str,
+  edition: [Article],
+) -> Bool {
+  any first in edition {
+    (first.topic, first.id, first.outlet, first.filed)
+        == (topic, update.article, update.outlet, update.filed)
+      and first.position_of(sentence) == update.position
+      and identical(first.body.sentences[update.position], update.latest)
+      and every other in edition {
+        if other.topic == topic and other.reports(sentence) { first.filed <= other.filed }
+      }
+  }
+}
+
+pub fn latest_version(sentence: Sentence, article: Article, edition: [Article]) -> Update? {
+  claim (result is not none) == is_overtaken(sentence, article, edition)
+
+  // It's the first report of the last version to overtake the sentence.
+  spec versions = overtaking(version_of(sentence, article), edition)
+  claim if result is some(update) {
+    any latest in versions {
+      versions.all(it => it.reported <= latest.reported)
+        and is_first_report(update, latest.sentence, article.topic, edition)
+    }
+  }
+
+  latest = try last_reported(overtaking(version_of(sentence, article), edition), sentence)
+  first_report(latest, sentence, edition)
+}
+
+fn overtaking(own: Version, edition: [Article]) -> List<Version> {
+  claim every version in result {
+    version.overtakes(own) and any source in edition {
+      any later in source.body.sentences { identical(version, version_of(later, source)) }
+    }
+  }
+
+  claim every source in edition {
+    every later in source.body.sentences {
+      if version_of(later, source).overtakes(own) {
+        any version in result { version.reported == source.first_reported(later) }
+      }
+    }
+  }
+
+  var found = List<Version>()
+  for source in edition {
+    for later in source.body.sentences {
+      version = version_of(later, source)
+      if version.overtakes(own) { found.push(version) }
+    }
+  }
+
+  found
+}
+
+// Of those that were first reported together, this takes the closest to `overtaken` in wording.
+fn last_reported(versions: [Version], overtaken: Sentence) -> Version? {
+  claim (result is none) == versions.is_empty()
+  claim if result is some(last) {
+    every version in versions { version.reported <= last.reported }
+      and any version in versions { identical(version, last) }
+  }
+
+  versions.max_by(it => (it.reported[..], change.resemblance(it.sentence, overtaken)))
+}
+
+fn first_report(latest: Version, overtaken: Sentence, edition: [Article]) -> Update {
+  claim is_first_report(result, latest.sentence, latest.topic, edition)
+
+  reports = edition.filter(it => it.topic == latest.topic and it.reports(latest.sentence))
+  first = reports.min_by(it => it.filed[..]) else panic("an article reports its own sentences")
+  position = first.position_of(latest.sentence) else panic("it reports the sentence")
+  Update {
+    overtaken,
+    latest: first.body.sentences[position],
+    article: first.id,
+    position,
+    outlet: first.outlet,
+    filed: first.filed,
+  }
+}
