@@ -6,9 +6,10 @@ import ../rules/novelty { Source }
 import ../rules/ranking { Entry }
 import ../rules/sentence { Sentence }
 import ./parts { tone }
+import ./spotlight { Spotlight }
 
 // `read` has to be the articles that `entry` was judged against.
-pub view Annotated(entry: Entry, read: [Article], link: fn(Source) -> Href) {
+pub view Annotated(entry: Entry, read: [Article], link: fn(Source) -> Href, spotlight: Int? = none) {
   body = entry.article.body
 
   <div class="annotated">
@@ -16,17 +17,10 @@ pub view Annotated(entry: Entry, read: [Article], link: fn(Source) -> Href) {
       <div class="paragraph">
         <p class="copy">
           for i in paragraph.start..paragraph.end {
-            sentence = body.sentences[i]
-            match entry.verdicts[i] {
-              :fresh => <mark class="fresh">{sentence.text}</mark>
-              :revised(source, _) => <mark class={tone(entry.verdicts[i])}>
-                <Compared sentence={sentence} other={look_up(source, read).sentence}/>
-              </mark>
-              :repeat(source) => <Repeat
-                text={sentence.text}
-                original={look_up(source, read)}
-                href={link(source)}
-              />
+            if spotlight == i {
+              <Spotlight><Judged entry={entry} position={i} read={read} link={link}/></Spotlight>
+            } else {
+              <Judged entry={entry} position={i} read={read} link={link}/>
             }
             " "
           }
@@ -46,6 +40,23 @@ pub view Annotated(entry: Entry, read: [Article], link: fn(Source) -> Href) {
       </div>
     }
   </div>
+}
+
+view Judged(entry: Entry, position: Int, read: [Article], link: fn(Source) -> Href) {
+  sentence = entry.article.body.sentences[position]
+  verdict = entry.verdicts[position]
+
+  match verdict {
+    :fresh => <mark class="fresh">{sentence.text}</mark>
+    :revised(source, _) => <mark class={tone(verdict)}>
+      <Compared sentence={sentence} other={look_up(source, read).sentence}/>
+    </mark>
+    :repeat(source) => <Repeat
+      text={sentence.text}
+      original={look_up(source, read)}
+      href={link(source)}
+    />
+  }
 }
 
 data Original { outlet: Text, filed: Text, sentence: Sentence }

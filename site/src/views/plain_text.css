@@ -2,11 +2,3 @@ p {
   max-width: 40rem;
   margin-bottom: 1.1rem;
 }
-
-#spotlight {
-  border-radius: 0.2em;
-  outline: 2px solid var(--primary-text);
-  outline-offset: 2px;
-  background: color-mix(in srgb, var(--primary-text) 10%, transparent);
-  scroll-margin-block: 30vh;
-}

@@ -29,12 +29,12 @@ view Story(article: Article, spotlight: Int?) {
     if ranking.is_read(article, reader.read) {
       <AlreadyRead article={article} spotlight={spotlight}/>
     } else {
-      <Unread article={article}/>
+      <Unread article={article} spotlight={spotlight}/>
     }
   </article>
 }
 
-view Unread(article: Article) {
+view Unread(article: Article, spotlight: Int?) {
   live entry = ranking.assess(article, reader.read)
 
   fn finish() {
@@ -44,9 +44,10 @@ view Unread(article: Article) {
 
   <Tally entry={@entry}/>
   <hr/>
-  <Annotated entry={@entry} read={reader.read} link={address}/>
+  <Annotated entry={@entry} read={reader.read} link={address} spotlight={spotlight}/>
   <footer>
     <button class="primary" on.click={finish()}><Icon name={icons.check}/>"Mark as read"</button>
+    if spotlight is not none { <WayBack/> }
     <div class="wide-only"><Legend/></div>
   </footer>
 }
@@ -59,11 +60,15 @@ view AlreadyRead(article: Article, spotlight: Int?) {
   <hr/>
   <PlainText body={article.body} spotlight={spotlight}/>
   <footer>
-    if spotlight is not none and router.arrival == :pushed {
-      <button class="primary" on.click={browser.window.history.back()}>
-        "Back to where you were"
-      </button>
-    }
+    if spotlight is not none { <WayBack is_primary={true}/> }
     <button on.click={reader.mark_unread(article.id)}>"Mark as unread"</button>
   </footer>
+}
+
+view WayBack(is_primary: Bool = false) {
+  if router.arrival == :pushed {
+    <button class.primary={is_primary} on.click={browser.window.history.back()}>
+      "Back to where you were"
+    </button>
+  }
 }

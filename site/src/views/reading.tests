@@ -116,6 +116,22 @@ test "marking an article as unread stops it from dimming others" {
   expect tab.texts(css(".count")) == ["7 new of 7 sentences"]
 }
 
+test "an address can outline any sentence of an unread article, and doesn't say that she saw it" {
+  tab = open_tab("/")
+  tab.click("Mark read: {wire}")
+  article = by_headline([update])[0]
+  for i, sentence in article.body.sentences {
+    tab.visit("/articles/{article.id}?sentence={i}")
+    expect tab.texts(css("#spotlight")) == [sentence.text] and tab.is_focused(css("#spotlight"))
+    expect tab.texts(css(".count")) == ["5 new of 8 sentences"] and tab.count(css(".state")) == 0
+  }
+
+  for outside in [-1, 8] {
+    tab.visit("/articles/{article.id}?sentence={outside}")
+    expect tab.count(css("#spotlight")) == 0 and tab.is_visible("Mark as read")
+  }
+}
+
 test "an article that doesn't exist says so" {
   expect open_tab("/articles/nope").texts(css("h1")) == ["That isn’t in today’s news."]
 }
