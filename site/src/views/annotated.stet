@@ -79,7 +79,7 @@ table note_title(how: Change) -> Str {
   :negation         => "Reversal"
   :wording          => "Different wording"
   :earlier_figure   => "Earlier figure"
-  :earlier_negation => "Later reversed"
+  :earlier_negation => "Earlier version"
 }
 
 view Repeat(text: Str, original: Original, href: Href) {

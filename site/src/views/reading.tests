@@ -89,8 +89,9 @@ test "an older article's figures are shown, and are said to be older" {
   tab = open_tab("/")
   tab.click("Mark read: {update}")
   tab.click(wire)
-  expect tab.texts(css(".note b"))
-    == ["Different wording", "Earlier figure", "Earlier figure", "Later reversed", "Earlier figure"]
+  expect tab.texts(css(".note b")) == [
+    "Different wording", "Earlier figure", "Earlier figure", "Earlier version", "Earlier figure",
+  ]
   expect tab.texts(css(".flag")) == ["4 earlier versions"]
   expect tab.count(css("mark.earlier")) == 4 and tab.count(css("mark.changed")) == 0
 }
