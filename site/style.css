@@ -2,7 +2,8 @@
 
 @palette { color: #1f5c8b; gray: warm; buttons: ink }
 
-/* Newsprint and three pens: yellow for news, coral for changes, and blue for earlier versions. */
+/* Newsprint and four pens: yellow for news, coral for changes, blue for earlier versions, and violet
+   for later ones that she hasn't read. */
 :root {
   --serif: "Iowan Old Style", Charter, "Bitstream Charter", Georgia, "Liberation Serif", serif;
   --font-heading: var(--serif);
@@ -18,6 +19,8 @@
   --earlier: light-dark(#8fa9c9, #6f8bb0);
   --earlier-wash: light-dark(#e2ebf6, #26323f);
   --earlier-text: light-dark(#35557d, #b5cbe8);
+  --later-wash: light-dark(#f1e9fb, #30253f);
+  --later-text: light-dark(#6534a8, #d3b8f7);
   --repeat: light-dark(#d9d3c6, #443f37);
   --repeat-text: light-dark(#767065, #918a7e);
 }

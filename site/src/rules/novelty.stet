@@ -52,6 +52,12 @@ pub fn judge(sentence: Sentence, reported: Str, read: [Article]) -> Verdict {
   :revised(source, how)
 }
 
+pub fn has_seen(sentence: Sentence, read: [Article]) -> Bool {
+  claim result == is_seen(sentence, read)
+
+  first_sighting(sentence, read) is not none
+}
+
 fn first_sighting(sentence: Sentence, read: [Article]) -> Source? {
   claim (result is none) == not is_seen(sentence, read)
   claim if result is some(source) { is_original(source, sentence, read) }

@@ -1,6 +1,7 @@
 // Finds the later reports that overtake a sentence. Nothing that counts, ranks or plans uses this.
 import ./article { Article }
 import ./change
+import ./novelty { has_seen, is_seen }
 import ./sentence { Sentence }
 
 // The latest version of a sentence, and where that was first reported.
@@ -14,6 +15,44 @@ pub type Update {
 }
 
 pub fn Update.is_reversal(self) -> Bool { change.between(@overtaken, @latest) == :negation }
+
+// The note, if there is one, beside each sentence of an open article.
+pub fn notes(article: Article, edition: [Article], read: [Article]) -> List<Update?> {
+  claim result.size == article.body.sentences.size
+
+  // She's never shown an overtaken sentence as new without its latest version, unless she has read
+  // that.
+  claim every i, sentence in article.body.sentences {
+    if is_overtaken(sentence, article, edition) and not is_seen(sentence, read) {
+      latest_version(sentence, article, edition) is some(update)
+        and (identical(result[i], some(update)) or is_seen(update.latest, read))
+    }
+  }
+
+  // There's no other note.
+  claim every i, sentence in article.body.sentences {
+    if result[i] is some(update) {
+      is_overtaken(sentence, article, edition)
+        and not is_seen(sentence, read)
+        and not is_seen(update.latest, read)
+    }
+  }
+
+  article.body.sentences.map(sentence => {
+    update = try unread_update(sentence, article, edition, read)
+    if has_seen(sentence, read) { none } else { update }
+  })
+}
+
+fn unread_update(
+  sentence: Sentence,
+  article: Article,
+  edition: [Article],
+  read: [Article],
+) -> Update? {
+  update = try latest_version(sentence, article, edition)
+  if has_seen(update.latest, read) { none } else { update }
+}
 
 // A sentence, with its story and the time when it was first reported.
 data Version { sentence: Sentence, topic: Text, reported: Text }

@@ -90,3 +90,16 @@ test "the latest version is the last new line to differ in its figure or its neg
     }
   }
 }
+
+test "a sentence has a note unless it's dimmed, or she has read its latest version anywhere" {
+  edition = traced([
+    cracks("14", "09:00"),
+    cracks("fourteen", "10:00"),
+    cracks("23", "11:00"),
+    cracks("31", "12:00"),
+    cracks("thirty-one", "13:00"),
+  ])
+  expect notes(edition[0], edition, []).map(it => it?.filed) == ["12:00"]
+  has_note = [1, 2, 3, 4].map(i => notes(edition[0], edition, edition[i..=i])[0] is not none)
+  expect has_note == [false, true, false, false]
+}

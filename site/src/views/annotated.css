@@ -64,6 +64,31 @@ a.repeat:is(:hover, :focus-visible) {
   color: var(--muted-foreground);
 }
 
-.note a {
+.note a,
+.update a {
   justify-self: start;
+}
+
+mark.overtaken {
+  text-decoration: underline wavy var(--later-text) 1px;
+  text-underline-offset: 0.25em;
+}
+
+.update {
+  display: grid;
+  gap: 0.15rem;
+  margin-block: 0.4rem 0.6rem;
+  padding: 0.5rem 0.75rem;
+  border-radius: var(--radius);
+  background: var(--later-wash);
+  font-size: 0.8rem;
+  line-height: 1.4;
+  overflow-wrap: anywhere;
+}
+
+.update b {
+  display: flex;
+  align-items: center;
+  gap: 0.35rem;
+  color: var(--later-text);
 }

@@ -1,15 +1,26 @@
 // An article's text, with what's new highlighted and what's repeated dimmed.
+import icons { Icon }
 import widgets/tooltips
 import ../rules/article { Article }
 import ../rules/change { Change }
 import ../rules/novelty { Source }
 import ../rules/ranking { Entry }
 import ../rules/sentence { Sentence }
+import ../rules/updates { Update }
 import ./parts { tone }
+import ./reading
 import ./spotlight { Spotlight }
 
-// `read` has to be the articles that `entry` was judged against.
-pub view Annotated(entry: Entry, read: [Article], link: fn(Source) -> Href, spotlight: Int? = none) {
+// `read` has to be the articles that `entry` was judged against, and `edition` is where to look for
+// later reports.
+pub view Annotated(
+  entry: Entry,
+  read: [Article],
+  edition: [Article],
+  link: fn(Source) -> Href,
+  spotlight: Int? = none,
+) {
+  live later = updates.notes(entry.article, edition, read)
   body = entry.article.body
 
   <div class="annotated">
@@ -17,24 +28,30 @@ pub view Annotated(entry: Entry, read: [Article], link: fn(Source) -> Href, spot
       <div class="paragraph">
         <p class="copy">
           for i in paragraph.start..paragraph.end {
-            if spotlight == i {
-              <Spotlight><Judged entry={entry} position={i} read={read} link={link}/></Spotlight>
-            } else {
-              <Judged entry={entry} position={i} read={read} link={link}/>
-            }
+            <Spotlight is_on={spotlight == i}>
+              <Judged
+                entry={entry}
+                position={i}
+                is_overtaken={@later[i] is not none}
+                read={read}
+                link={link}
+              />
+            </Spotlight>
             " "
           }
         </p>
         <div class="notes">
           for i in paragraph.start..paragraph.end {
-            :revised(source, how) = entry.verdicts[i] else continue
-            <Note
-              title={note_title(how)}
-              pen={tone(entry.verdicts[i])}
-              sentence={body.sentences[i]}
-              original={look_up(source, read)}
-              href={link(source)}
-            />
+            if entry.verdicts[i] is :revised(source, how) {
+              <Note
+                title={note_title(how)}
+                pen={tone(entry.verdicts[i])}
+                sentence={body.sentences[i]}
+                original={look_up(source, read)}
+                href={link(source)}
+              />
+            }
+            if @later[i] is some(update) { <UpdateNote update={update}/> }
           }
         </div>
       </div>
@@ -42,13 +59,19 @@ pub view Annotated(entry: Entry, read: [Article], link: fn(Source) -> Href, spot
   </div>
 }
 
-view Judged(entry: Entry, position: Int, read: [Article], link: fn(Source) -> Href) {
+view Judged(
+  entry: Entry,
+  position: Int,
+  is_overtaken: Bool,
+  read: [Article],
+  link: fn(Source) -> Href,
+) {
   sentence = entry.article.body.sentences[position]
   verdict = entry.verdicts[position]
 
   match verdict {
-    :fresh => <mark class="fresh">{sentence.text}</mark>
-    :revised(source, _) => <mark class={tone(verdict)}>
+    :fresh => <mark class="fresh" class.overtaken={is_overtaken}>{sentence.text}</mark>
+    :revised(source, _) => <mark class={tone(verdict)} class.overtaken={is_overtaken}>
       <Compared sentence={sentence} other={look_up(source, read).sentence}/>
     </mark>
     :repeat(source) => <Repeat
@@ -100,6 +123,20 @@ view Note(title: Str, pen: Literal, sentence: Sentence, original: Original, href
     </span>
     <a href={href}>{original.place()}</a>
   </aside>
+}
+
+// A Note is about what she has read, and this is about what she hasn't.
+pub view UpdateNote(update: Update) {
+  <div class="update" role="note">
+    <b>
+      <Icon name={icons.clock_alert}/>
+      if update.is_reversal() { "Later reversed" } else { "Later changed" }
+    </b>
+    <q><Compared sentence={update.latest} other={update.overtaken}/></q>
+    <a href={reading.sentence_address(update.article, update.position)}>
+      "{update.outlet}, {update.filed}"
+    </a>
+  </div>
 }
 
 // A sentence, with the words that aren't in the other one in bold.

@@ -3,6 +3,29 @@ import test_tabs { BrowserTab, css }
 import ../news/edition
 import ../rules/article { Article }
 import ../rules/sentence { Sentence }
+import ../rules/updates
+
+// The notes on later reports inside `scope`, each as its title, its quote and its link.
+pub fn update_notes(tab: BrowserTab, scope: Str = "main") -> List<Text> {
+  titles = tab.texts(css("{scope} .update b"))
+  quotes = tab.texts(css("{scope} .update q"))
+  links = tab.texts(css("{scope} .update a"))
+  List.filled_by(titles.size, i => "{titles[i]} | {quotes[i]} | {links[i]}")
+}
+
+// Each overtaken sentence is underlined, and its note is with its own paragraph.
+pub fn audit_updates(tab: BrowserTab, article: Article, day: [Article], read: [Article]) {
+  notes = updates.notes(article, day, read)
+  for i, paragraph in article.body.paragraphs {
+    scope = ".paragraph:nth-child({i + 1})"
+    own = notes[paragraph.start..paragraph.end].filter_map(it => copy it)
+    expect tab.texts(css("{scope} .overtaken")) == own.map(it => it.overtaken.text)
+    expect update_notes(tab, scope: scope) == own.map(it => {
+      title = if it.is_reversal() { "Later reversed" } else { "Later changed" }
+      "{title} | {it.latest.text} | {it.outlet}, {it.filed}"
+    })
+  }
+}
 
 pub fn by_headline(headlines: [Text]) -> List<Article> {
   articles = edition.load()
@@ -56,7 +79,7 @@ fn follow_repeat(tab: BrowserTab, dimmed: Str, first: Sighting) {
 fn follow_notes(tab: BrowserTab, paragraph: Int) {
   notes = ".paragraph:nth-child({paragraph}) .note"
   for i, quoted in tab.texts(css("{notes} .before")) {
-    tab.click(css("{notes}:nth-child({i + 1}) a"))
+    tab.click(css("{notes}:nth-of-type({i + 1}) a"))
     expect tab.texts(css("#spotlight")).map(text => "You read: {text}") == [quoted]
     tab.click("Back to where you were")
   }

@@ -6,8 +6,7 @@ pub view PlainText(body: Body, spotlight: Int?) {
   for paragraph in body.paragraphs {
     <p class="copy">
       for i in paragraph.start..paragraph.end {
-        text = body.sentences[i].text
-        if spotlight == i { <Spotlight>{text}</Spotlight> } else { {text} }
+        <Spotlight is_on={spotlight == i}>{body.sentences[i].text}</Spotlight>
         " "
       }
     </p>

@@ -11,7 +11,9 @@ import ./layout { Layout, Missing }
 import ./parts { Byline, Legend, Tally }
 import ./plain_text { PlainText }
 
-pub fn address(source: Source) -> Href { "/articles/{source.article}?sentence={source.position}" }
+pub fn address(source: Source) -> Href { sentence_address(source.article, source.position) }
+
+pub fn sentence_address(id: Str, position: Int) -> Href { "/articles/{id}?sentence={position}" }
 
 pub view Reading(id: Text, sentence: Int? = none) at "/articles/{id}" in Layout {
   match reader.articles.first_where(it => it.id == id) {
@@ -44,10 +46,18 @@ view Unread(article: Article, spotlight: Int?) {
 
   <Tally entry={@entry}/>
   <hr/>
-  <Annotated entry={@entry} read={reader.read} link={address} spotlight={spotlight}/>
+  <Annotated
+    entry={@entry}
+    read={reader.read}
+    edition={reader.articles}
+    link={address}
+    spotlight={spotlight}
+  />
   <footer>
-    <button class="primary" on.click={finish()}><Icon name={icons.check}/>"Mark as read"</button>
-    if spotlight is not none { <WayBack/> }
+    <div class="row">
+      <button class="primary" on.click={finish()}><Icon name={icons.check}/>"Mark as read"</button>
+      if spotlight is not none { <WayBack/> }
+    </div>
     <div class="wide-only"><Legend/></div>
   </footer>
 }

@@ -2,7 +2,7 @@ import json
 import test_tabs { css, open_tab }
 import ../news/edition
 import ../rules/history { History }
-import ./audit { audit_article, by_headline }
+import ./audit { audit_article, audit_updates, by_headline }
 
 with test_tabs
 
@@ -63,9 +63,11 @@ test "every article dims just what she has seen, and its links land on that" {
   tab = open_tab("/")
   for headline in headlines { tab.click("Mark read: {headline}") }
   var dimmed = 0
-  for article in edition.load() {
+  day = edition.load()
+  for article in day {
     if read.has(article) { continue }
     tab.visit("/articles/{article.id}")
+    audit_updates(tab, article, day, read)
     dimmed += audit_article(tab, article, read)
   }
 

@@ -1,5 +1,6 @@
 import test_tabs { BrowserTab, css, open_tab }
-import ./audit { audit_article, by_headline }
+import ../news/edition
+import ./audit { audit_article, audit_updates, by_headline }
 
 with test_tabs
 
@@ -80,11 +81,14 @@ test "nothing is dimmed until she has read what it repeats" {
 test "every link in the reading list lands on the sentence that she saw, all day long" {
   set_time_limit(480s)
   tab = open_tab("/reading-list")
+  day = edition.load()
   var headlines = List<Text>(), dimmed = 0
   loop {
     if tab.is_visible("Plan another ten minutes") { tab.click("Plan another ten minutes") }
     [headline] = tab.texts(css(".current h2")) else break
-    dimmed += audit_article(tab, by_headline([headline])[0], by_headline(headlines))
+    (article, read) = (copy by_headline([headline])[0], by_headline(headlines))
+    audit_updates(tab, article, day, read)
+    dimmed += audit_article(tab, article, read)
     tab.click(next)
     headlines.push(headline)
   }

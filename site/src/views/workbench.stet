@@ -101,7 +101,7 @@ view Comparison(spotlight: Int?) {
       <Legend/>
     </header>
     if @next.verdicts.is_empty() { <p class="muted">"Write something in the second box."</p> }
-    <Annotated entry={@next} read={[@seen]} link={address}/>
+    <Annotated entry={@next} read={[@seen]} edition={[]} link={address}/>
     if spotlight is not none {
       <h2>"Where you saw it"</h2>
       <PlainText body={@seen.body} spotlight={spotlight}/>
