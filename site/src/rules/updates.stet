@@ -44,6 +44,47 @@ pub fn notes(article: Article, edition: [Article], read: [Article]) -> List<Upda
   })
 }
 
+// What has changed since the articles that she finished, in the order of the edition.
+pub fn changed_since(finished: [Article], edition: [Article], read: [Article]) -> List<Update> {
+  // No latest version that she hasn't read is left out, even if its sentence was dimmed.
+  claim every article in finished {
+    every sentence in article.body.sentences {
+      if latest_version(sentence, article, edition) is some(update) {
+        is_seen(update.latest, read) or result.any(it => it.has_same_place(update))
+      }
+    }
+  }
+
+  // Nothing else is given, and nothing twice.
+  claim every update in result { not is_seen(update.latest, read) }
+  claim every update in result {
+    any article in finished {
+      any sentence in article.body.sentences {
+        identical(latest_version(sentence, article, edition), some(update))
+      }
+    }
+  }
+
+  claim every update in result { result.count(it => it.has_same_place(update)) == 1 }
+
+  var found = List<Update>()
+  for article in finished {
+    for sentence in article.body.sentences {
+      update = unread_update(sentence, article, edition, read) else continue
+      if not found.any(it => it.has_same_place(update)) { found.push(update) }
+    }
+  }
+
+  found.sorted_by(update => {
+    at = edition.find_where(it => it.id == update.article) else panic("it's from the edition")
+    (at, update.position)
+  })
+}
+
+fn Update.has_same_place(self, other: Update) -> Bool {
+  @article == other.article and @position == other.position
+}
+
 fn unread_update(
   sentence: Sentence,
   article: Article,

@@ -103,3 +103,10 @@ test "a sentence has a note unless it's dimmed, or she has read its latest versi
   has_note = [1, 2, 3, 4].map(i => notes(edition[0], edition, edition[i..=i])[0] is not none)
   expect has_note == [false, true, false, false]
 }
+
+test "a latest version is given once, however many of her sentences it overtook" {
+  edition = traced([cracks("14", "09:00"), cracks("23", "10:00"), cracks("31", "11:00")])
+  expect changed_since(edition[..2], edition, edition[..2]).map(it => it.filed) == ["11:00"]
+  expect changed_since(edition[..2], edition, edition).is_empty()
+  expect changed_since([], edition, edition[..2]).is_empty()
+}

@@ -45,3 +45,16 @@ ol {
   font-size: 1.6rem;
   color: var(--foreground);
 }
+
+.changed-since {
+  max-width: 40rem;
+  margin-inline: auto;
+}
+
+.changed-since h2 {
+  font-size: 1.35rem;
+}
+
+.changed-since p {
+  margin-block: 0.2rem 0.75rem;
+}

@@ -3,6 +3,8 @@ import ../planner
 import ../reader
 import ../rules/plan
 import ../rules/sitting { Minutes }
+import ../rules/updates
+import ./annotated { UpdateNote }
 import ./layout { Layout }
 import ./search_bar { SearchBar }
 import ./steps { CurrentStep, FinishedStep, LaterStep, duration }
@@ -32,7 +34,10 @@ pub view ReadingList() at "/reading-list" in Layout {
       if i == 0 { <CurrentStep entry={entry}/> } else { <LaterStep entry={entry}/> }
     }
   </ol>
-  if planner.remaining.is_empty() { <Ending/> }
+  if planner.remaining.is_empty() {
+    <Ending/>
+    <ChangedSince/>
+  }
 }
 
 // The time that she has, as a bar with a piece for each article.
@@ -87,4 +92,18 @@ view Ending() {
       <button on.click={reader.clear_search()}>"Show all the news"</button>
     }
   </div>
+}
+
+view ChangedSince() {
+  live finished =
+    reader.read.filter(article => planner.finished.any(it => it.article == article.id))
+  live changes = updates.changed_since(@finished, reader.articles, reader.read)
+
+  if not @changes.is_empty() {
+    <section class="changed-since">
+      <h2>"Changed since"</h2>
+      <p class="muted">"Later reports overtook some of what you read in this list."</p>
+      for update in @changes key (update.article, update.position) { <UpdateNote update={update}/> }
+    </section>
+  }
 }

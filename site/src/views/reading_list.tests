@@ -1,6 +1,6 @@
 import test_tabs { BrowserTab, css, open_tab }
 import ../news/edition
-import ./audit { audit_article, audit_updates, by_headline }
+import ./audit { audit_article, audit_updates, by_headline, update_notes }
 
 with test_tabs
 
@@ -133,4 +133,82 @@ test "an article that would only set her back is left out, but is still in the f
   expect tab.is_visible("What’s left is mostly earlier versions of what you’ve read.")
   tab.click("See them in the full list")
   expect tab.texts(css(".entry h2")) == ["Supporters take over at Anchor Park"]
+}
+
+fn go_through(tab: BrowserTab) {
+  while tab.is_visible(next) {
+    expect not tab.is_visible("Changed since")
+    tab.click(next)
+  }
+}
+
+fn changed_since(tab: BrowserTab) -> List<Text> {
+  notes = update_notes(tab, scope: ".changed-since")
+  expect tab.is_visible("Changed since") == not notes.is_empty()
+  notes
+}
+
+const six_votes = "Later changed | Hattie Okonjo leads the Old Town by-election by six votes, and a recount has been ordered. | The Dispatch, 14:15"
+
+test "the ten-minute list ends with what has changed since, until she reads that" {
+  set_time_limit(120s)
+  tab = open_tab("/reading-list")
+  expect tab.texts(css(".step .byline")) == [
+    "Coastal Wire · 05:40 · Kestrel Bridge",
+    "Evening Signal · 19:50 · Kestrel Bridge",
+    "Coastal Wire · 07:10 · Water notice",
+    "The Nightcap · 22:05 · Water notice",
+    "Coastal Wire · 08:15 · Estuary whale",
+    "The Bulletin · 17:20 · Estuary whale",
+    "Coastal Wire · 09:20 · Election recount",
+    "Evening Signal · 18:25 · Election recount",
+    "Coastal Wire · 10:00 · Attic painting",
+  ]
+  go_through(tab)
+  expect changed_since(tab) == [
+    six_votes,
+    "Later reversed | A seascape found in a school attic is not the work of the painter Elspeth Marrow, the city museum said. | Morning Packet, 16:20",
+    "Later changed | Dealers have valued the canvas at £900. | Morning Packet, 16:20",
+  ]
+  tab.click(css(".update:nth-of-type(3) a"))
+  expect tab.texts(css("#spotlight")) == ["Dealers have valued the canvas at £900."]
+  tab.click("Mark as read")
+  tab.click("Reading list")
+  expect changed_since(tab) == [six_votes]
+  tab.type("Search the day’s news", "zebra")
+  tab.reload()
+  expect changed_since(tab) == [six_votes]
+}
+
+test "the five-minute list ends with four changes" {
+  tab = open_tab("/reading-list")
+  tab.click("5 min")
+  go_through(tab)
+  expect changed_since(tab) == [
+    "Later changed | Residents of 19,000 homes in Northbank have been told to boil their tap water after bacteria were found at a reservoir. | Estuary Live, 12:30",
+    "Later changed | Bottled water is being handed out at seven stations, including the Corn Exchange car park. | Estuary Live, 12:30",
+    "Later reversed | Boiled water is not suitable for making up baby formula, the health board said. | Channel Six, 15:05",
+    "Later changed | The animal, nicknamed Biscuit by dock workers, is about eleven metres long. | Estuary Live, 13:10",
+  ]
+}
+
+test "the fifteen-minute list ends with none" {
+  set_time_limit(120s)
+  tab = open_tab("/reading-list")
+  tab.click("15 min")
+  go_through(tab)
+  expect tab.is_visible("That’s your time.") and changed_since(tab) == []
+}
+
+test "a dimmed sentence counts at the end, but not an article that she skipped or read elsewhere" {
+  tab = open_tab("/")
+  tab.click("Mark read: Recount ordered in Old Town by-election")
+  tab.type("Search the day’s news", "cheesemonger")
+  tab.click("Reading list")
+  expect tab.texts(css("a.repeat"))[0].contains("41 votes") and update_notes(tab) == []
+  tab.click("Skip it")
+  expect changed_since(tab) == []
+  tab.click("Bring back 1 skipped")
+  go_through(tab)
+  expect changed_since(tab) == [six_votes]
 }
