@@ -102,19 +102,18 @@ fn version_of(sentence: Sentence, article: Article) -> Version {
   Version { sentence, topic: article.topic, reported: article.first_reported(sentence) }
 }
 
-fn Version.overtakes(self, other: Version) -> Bool {
-  @topic == other.topic
-    and @reported > other.reported
-    and change.resemblance(@sentence, other.sentence) >= change.least_resemblance
-    and change.between(other.sentence, @sentence).is_correction()
+// Whether `later`, which is in the article `source`, overtakes `own`.
+fn overtakes(later: Sentence, source: Article, own: Version) -> Bool {
+  source.topic == own.topic
+    and change.resemblance(later, own.sentence) >= change.least_resemblance
+    and source.first_reported(later) > own.reported
+    and change.between(own.sentence, later).is_correction()
 }
 
 // Whether anything in the edition overtakes a sentence of `article`.
 spec fn is_overtaken(sentence: Sentence, article: Article, edition: [Article]) -> Bool {
   any source in edition {
-    any later in source.body.sentences {
-      version_of(later, source).overtakes(version_of(sentence, article))
-    }
+    any later in source.body.sentences { overtakes(later, source, version_of(sentence, article)) }
   }
 }
 
@@ -154,14 +153,16 @@ pub fn latest_version(sentence: Sentence, article: Article, edition: [Article]) 
 
 fn overtaking(own: Version, edition: [Article]) -> List<Version> {
   claim every version in result {
-    version.overtakes(own) and any source in edition {
-      any later in source.body.sentences { identical(version, version_of(later, source)) }
+    any source in edition {
+      any later in source.body.sentences {
+        overtakes(later, source, own) and identical(version, version_of(later, source))
+      }
     }
   }
 
   claim every source in edition {
     every later in source.body.sentences {
-      if version_of(later, source).overtakes(own) {
+      if overtakes(later, source, own) {
         any version in result { version.reported == source.first_reported(later) }
       }
     }
@@ -170,8 +171,7 @@ fn overtaking(own: Version, edition: [Article]) -> List<Version> {
   var found = List<Version>()
   for source in edition {
     for later in source.body.sentences {
-      version = version_of(later, source)
-      if version.overtakes(own) { found.push(version) }
+      if overtakes(later, source, own) { found.push(version_of(later, source)) }
     }
   }
 
