@@ -32,7 +32,7 @@ pub fn notes(article: Article, edition: [Article], read: [Article]) -> List<Upda
   // There's no other note.
   claim every i, sentence in article.body.sentences {
     if result[i] is some(update) {
-      is_overtaken(sentence, article, edition)
+      identical(latest_version(sentence, article, edition), some(update))
         and not is_seen(sentence, read)
         and not is_seen(update.latest, read)
     }
