@@ -41,14 +41,17 @@ ol {
   outline: none;
 }
 
-.empty h2 {
+.empty > h2 {
   font-size: 1.6rem;
   color: var(--foreground);
 }
 
 .changed-since {
+  width: 100%;
   max-width: 40rem;
-  margin-inline: auto;
+  margin-block: 0.75rem;
+  color: var(--foreground);
+  text-align: start;
 }
 
 .changed-since h2 {

@@ -34,10 +34,7 @@ pub view ReadingList() at "/reading-list" in Layout {
       if i == 0 { <CurrentStep entry={entry}/> } else { <LaterStep entry={entry}/> }
     }
   </ol>
-  if planner.remaining.is_empty() {
-    <Ending/>
-    <ChangedSince/>
-  }
+  if planner.remaining.is_empty() { <Ending/> }
 }
 
 // The time that she has, as a bar with a piece for each article.
@@ -77,7 +74,6 @@ view Ending() {
     if is_out_of_time {
       <h2>"That’s your time."</h2>
       <p>"{listed.size.with_noun("article still has", "articles still have")} something new."</p>
-      <button class="primary" on.click={planner.start(10)}>"Plan another ten minutes"</button>
     } else if reader.found.is_empty() {
       <h2>"Nothing today matches that."</h2>
     } else if listed.is_empty() {
@@ -88,7 +84,10 @@ view Ending() {
       <h2>"What’s left is mostly earlier versions of what you’ve read."</h2>
       <a href="/">"See them in the full list"</a>
     }
-    if not is_out_of_time and not reader.search.is_everything() {
+    <ChangedSince/>
+    if is_out_of_time {
+      <button class="primary" on.click={planner.start(10)}>"Plan another ten minutes"</button>
+    } else if not reader.search.is_everything() {
       <button on.click={reader.clear_search()}>"Show all the news"</button>
     }
   </div>

@@ -212,3 +212,13 @@ test "a dimmed sentence counts at the end, but not an article that she skipped o
   go_through(tab)
   expect changed_since(tab) == [six_votes]
 }
+
+test "what has changed comes above the button that clears it" {
+  tab = open_tab("/reading-list")
+  tab.click("2 min")
+  go_through(tab)
+  expect tab.texts(css("#current h2, #current button"))
+    == ["That’s your time.", "Changed since", "Plan another ten minutes"]
+  tab.click("Plan another ten minutes")
+  expect changed_since(tab) == []
+}
