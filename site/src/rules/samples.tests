@@ -1,4 +1,5 @@
 import ./article { Article, Body }
+import ./details { Details }
 import ./ranking
 
 pub fn sample(id: Str, text: Str, filed: Str = "09:00", topic: Str = "Bridge") -> Article {
@@ -24,4 +25,34 @@ pub fn Line.text(self) -> Text {
 
 pub fn generated(drafts: [List<Line>]) -> List<Article> {
   List.filled_by(drafts.size, i => sample("{i}", drafts[i].map(line => line.text()).join(" ")))
+}
+
+pub const fire = "A fire broke out at the old mill on Monday night."
+
+// Three reports of one story, as a reader would type them in.
+pub const mill_a = Details {
+  story: "Mill fire",
+  outlet: "Wire",
+  headline: "Fire at the mill",
+  date: "2027-01-04",
+  time: "23:40",
+  text: "{fire} Crews rescued 12 people from the building. The road is open.",
+}
+
+pub const mill_b = Details {
+  story: "Mill fire",
+  outlet: "Herald",
+  headline: "Mill fire latest",
+  date: "2027-01-05",
+  time: "06:10",
+  text: "{fire} Crews rescued 15 people from the building. The road is not open.",
+}
+
+pub const mill_c = Details {
+  story: "Mill fire",
+  outlet: "Post",
+  headline: "Twelve saved",
+  date: "2027-01-05",
+  time: "09:00",
+  text: "{fire} Crews rescued twelve people from the building.",
 }
