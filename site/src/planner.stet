@@ -17,7 +17,7 @@ pub fn set_minutes(minutes: Minutes) { @saved.change(it => it.minutes = minutes)
 
 pub fn finish(entry: Entry) {
   @saved.change(it => it.finish(entry.article.id, plan.seconds_to_read(entry)))
-  reader.mark_read(entry.article.id)
+  reader.mark_read(entry.article)
 }
 
 pub fn skip(id: Str) { @saved.change(it => it.skipped.push(id)) }

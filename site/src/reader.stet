@@ -2,6 +2,7 @@
 import storage
 import widgets/toasts
 import ./news/edition
+import ./rules/article { Article }
 import ./rules/history { History }
 import ./rules/ranking
 import ./rules/search { Search }
@@ -16,23 +17,23 @@ pub live search = @saved_search.value
 pub live found = @articles.filter(article => @search.matches(article))
 pub live ranked = ranking.rank(@found, @read)
 
-pub fn mark_read(id: Str) { @saved.change(it => it.mark_read(id)) }
+pub fn mark_read(article: Article) { @saved.change(it => it.mark_read(article.text_id)) }
 
 // Marks an article as read, says how the list shrank, and offers to take it back.
-pub action mark_read_with_undo(id: Text) {
+pub action mark_read_with_undo(article: Article) {
   restart if running
 
-  others_before = @ranked.listed.count(entry => entry.article.id != id)
-  mark_read(id)
+  others_before = @ranked.listed.count(entry => entry.article.id != article.id)
+  mark_read(article)
   notice = match others_before - @ranked.listed.size {
     0 => "Marked as read."
     n => "Marked as read. {n.with_noun("other article", "other articles")} had nothing to add."
   }
 
-  if await toasts.show_with_button(notice, "Undo") { mark_unread(id) }
+  if await toasts.show_with_button(notice, "Undo") { mark_unread(article) }
 }
 
-pub fn mark_unread(id: Str) { @saved.change(it => it.mark_unread(id)) }
+pub fn mark_unread(article: Article) { @saved.change(it => it.mark_unread(article.text_id)) }
 
 pub fn start_over() {
   mark_read_with_undo.stop()

@@ -38,7 +38,8 @@ fn read_article(section: Str, topic: Str, shared: Map<Text, Text>) -> Article {
   (heading, text) = section.cut('\n')
   [outlet, filed, headline] = heading.split_text(" | ") else fail Mistake.bad_heading(heading)
   id = "{topic} {outlet}".lower_ascii().replace(" ", "-")
-  Article { id, topic, outlet, filed, headline, body: Body(fill_in(text else "", shared)) }
+  body = Body(fill_in(text else "", shared))
+  Article { id, text_id: id, topic, outlet, filed, headline, body }
 }
 
 fn fill_in(template: Str, shared: Map<Text, Text>) -> Text {

@@ -1,15 +1,25 @@
+import time
 import ./prose
 import ./sentence { Sentence }
 
 pub data Article {
   key id: Text,
+  // What a read mark is saved under. An edited text gets a new one, so no older mark can cover it.
+  text_id: Text,
   topic: Text,
   outlet: Text,
-  filed: Text,  // The time of day, such as "06:05", which sorts as text.
+  filed: Text,  // Such as "06:05", or "2027-01-05 06:05" for her own, so that it sorts as text.
   headline: Text,
   body: Body,
   // For each sentence that another article had first, the time when that was filed.
   borrowed: Map<Text, Text> = Map(),
+}
+
+// A time of filing as she sees it, such as "06:05" or "5 January 2027, 06:05".
+pub fn shown_time(filed: Str) -> Text {
+  (day, some(of_day)) = filed.cut(' ') else return filed
+  date = time.Date.parse(day) else return filed
+  "{date.day} {time.month_names[date.month - 1]} {date.year}, {of_day}"
 }
 
 // When a sentence of this article was first reported. A late article may still have an old figure,

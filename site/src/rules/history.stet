@@ -3,7 +3,7 @@ import json { Json }
 import ./article { Article }
 import ./novelty { new_count }
 
-// The ids of the articles, in the order that they were read.
+// The `text_id` of each article, in the order that they were read.
 pub data History { ids: List<Text> = [] }
 pub History is Json
 
@@ -28,10 +28,12 @@ pub fn History.mark_unread(edit self, id: Str) {
 
 // A saved history may have been edited, so this passes over an unknown id, or one that comes twice.
 pub fn History.articles(self, edition: [Article]) -> List<Article> {
-  claim every article in result { edition.has(article) and @ids.has(article.id) }
+  claim every article in result { edition.has(article) and @ids.has(article.text_id) }
   claim every article in edition {
-    if @ids.has(article.id) { result.has(article) }
+    if @ids.has(article.text_id) { result.has(article) }
   }
 
-  edition.filter(article => @ids.has(article.id)).sorted_by(article => @ids.find(article.id) else 0)
+  edition
+    .filter(article => @ids.has(article.text_id))
+    .sorted_by(article => @ids.find(article.text_id) else 0)
 }

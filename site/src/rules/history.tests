@@ -13,3 +13,8 @@ test "marking twice is the same as marking once, and can be undone" {
   history.mark_unread("a")
   expect history.ids == ["b"]
 }
+
+test "a mark is for one text of an article, and not for whatever is at its address" {
+  edited = Article { ..sample("a", ""), text_id: "a, second text" }
+  expect History { ids: ["a"] }.articles([edited]).is_empty()
+}

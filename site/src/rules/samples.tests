@@ -1,9 +1,10 @@
 import ./article { Article, Body }
+import ./clipping { Clipping }
 import ./details { Details }
 import ./ranking
 
 pub fn sample(id: Str, text: Str, filed: Str = "09:00", topic: Str = "Bridge") -> Article {
-  Article { id, topic, outlet: "The {id}", filed, headline: "News from {id}", body: Body(text) }
+  Article { id, text_id: id, topic, outlet: "The {id}", filed, headline: "News from {id}", body: Body(text) }
 }
 
 // Whether all of `text` is dimmed for someone who has read `seen`, however the two are split.
@@ -55,4 +56,11 @@ pub const mill_c = Details {
   date: "2027-01-05",
   time: "09:00",
   text: "{fire} Crews rescued twelve people from the building.",
+}
+
+// The clippings that adding these one after another would make.
+pub fn clipped(all: [Details]) -> List<Clipping> {
+  var own = List<Clipping>()
+  for i, details in all { own.push(clipping.added(details, own, "{i}")) }
+  own
 }

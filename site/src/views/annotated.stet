@@ -1,7 +1,7 @@
 // An article's text, with what's new highlighted and what's repeated dimmed.
 import icons { Icon }
 import widgets/tooltips
-import ../rules/article { Article }
+import ../rules/article { Article, shown_time }
 import ../rules/change { Change }
 import ../rules/novelty { Source }
 import ../rules/ranking { Entry }
@@ -94,7 +94,7 @@ fn look_up(source: Source, read: [Article]) -> Original {
 }
 
 fn Original.place(self) -> Text {
-  if @filed.is_empty() { @outlet } else { "{@outlet}, {@filed}" }
+  if @filed.is_empty() { @outlet } else { "{@outlet}, {shown_time(@filed)}" }
 }
 
 table note_title(how: Change) -> Str {
@@ -134,7 +134,7 @@ pub view UpdateNote(update: Update) {
     </b>
     <q><Compared sentence={update.latest} other={update.overtaken}/></q>
     <a href={reading.sentence_address(update.article, update.position)}>
-      "{update.outlet}, {update.filed}"
+      "{update.outlet}, {shown_time(update.filed)}"
     </a>
   </div>
 }

@@ -1,10 +1,10 @@
 // Small views that several screens share.
-import ../rules/article { Article }
+import ../rules/article { Article, shown_time }
 import ../rules/novelty { Verdict }
 import ../rules/ranking { Entry }
 
 pub view Byline(article: Article) {
-  <p class="byline"><b>{article.outlet}</b>" · {article.filed} · {article.topic}"</p>
+  <p class="byline"><b>{article.outlet}</b>" · {shown_time(article.filed)} · {article.topic}"</p>
 }
 
 // The class that colors a sentence, and whatever stands for it.

@@ -40,7 +40,7 @@ view Unread(article: Article, spotlight: Int?) {
   live entry = ranking.assess(article, reader.read)
 
   fn finish() {
-    reader.mark_read_with_undo(article.id)
+    reader.mark_read_with_undo(article)
     router.return_to("/")
   }
 
@@ -71,7 +71,7 @@ view AlreadyRead(article: Article, spotlight: Int?) {
   <PlainText body={article.body} spotlight={spotlight}/>
   <footer>
     if spotlight is not none { <WayBack is_primary={true}/> }
-    <button on.click={reader.mark_unread(article.id)}>"Mark as unread"</button>
+    <button on.click={reader.mark_unread(article)}>"Mark as unread"</button>
   </footer>
 }
 

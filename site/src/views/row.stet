@@ -17,7 +17,7 @@ pub view Row(entry: Entry) {
     <button
       class="small"
       aria-label="Mark read: {article.headline}"
-      on.click={reader.mark_read_with_undo(article.id)}
+      on.click={reader.mark_read_with_undo(article)}
     >
       <Icon name={icons.check}/>"Mark read"
     </button>

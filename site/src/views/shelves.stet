@@ -3,7 +3,7 @@ import icons { Icon }
 import widgets/dialog
 import ../planner
 import ../reader
-import ../rules/article { Article }
+import ../rules/article { Article, shown_time }
 
 pub view ReadShelf() {
   <section class="read" tabindex="-1">
@@ -24,7 +24,7 @@ pub view ReadShelf() {
             class="ghost icon small"
             aria-label="Mark unread: {article.headline}"
             data-tip="Mark as unread"
-            on.click={reader.mark_unread(article.id)}
+            on.click={reader.mark_unread(article)}
           >
             <Icon name={icons.undo_2}/>
           </button>
@@ -60,6 +60,6 @@ pub view HiddenShelf() {
 view Headline(article: Article) {
   <div class="headline">
     <a href="/articles/{article.id}">{article.headline}</a>
-    <small>"{article.outlet} · {article.filed}"</small>
+    <small>"{article.outlet} · {shown_time(article.filed)}"</small>
   </div>
 }

@@ -19,7 +19,7 @@ pub view FinishedStep(done: Done) {
       class="ghost icon small"
       aria-label="Mark unread: {article.headline}"
       data-tip="Mark as unread"
-      on.click={reader.mark_unread(article.id)}
+      on.click={reader.mark_unread(article)}
     >
       <Icon name={icons.undo_2}/>
     </button>

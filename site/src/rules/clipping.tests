@@ -1,0 +1,41 @@
+import ./article { shown_time }
+import ./ranking
+import ./samples { clipped, mill_a, mill_b, mill_c }
+import ./updates
+
+fn outlets(all: [Details]) -> List<Text> { edition(clipped(all)).map(it => it.outlet) }
+
+test "articles go by date and time, and then by the order of adding" {
+  expect outlets([mill_c, mill_b, mill_a]) == ["Wire", "Herald", "Post"]
+  twins = clipped(List.filled_by(12, i => Details { ..mill_a, outlet: "{12 - i}" }))
+  expect ranking.rank(edition(twins.reversed()), []).listed.map(it => it.article.id)
+    == twins.map(it => it.id)
+}
+
+test "what was reported first doesn't depend on the order of adding" {
+  articles = edition(clipped(each([mill_a, mill_b, mill_c], [mill_c, mill_b, mill_a])))
+  latest = articles.map(it => updates.notes(it, articles, []).filter_map(note => note?.position))
+  expect latest == [[1, 2], [], [1]]
+}
+
+test "a story keeps the spelling that it has, even once its first article has gone" {
+  own = clipped([mill_b, Details { ..mill_a, story: " mill  FIRE" }])
+  expect edition(own[1..]).map(it => it.topic) == ["Mill fire"]
+}
+
+test "two tabs that begin a story at the same moment make one story" {
+  own = [added(mill_a, [], "a"), added(Details { ..mill_b, story: "MILL FIRE" }, [], "b")]
+  expect edition(own).map(it => it.topic) == ["Mill fire", "Mill fire"]
+}
+
+test "fifty identical articles are taken, but no more, and none that has a fault" {
+  own = clipped(List.filled(50, mill_a))
+  expect added(mill_b, own, "new") fails Refusal.full
+  expect added(Details { ..mill_b, outlet: " " }, own[1..], "new") fails Refusal.invalid
+}
+
+test "her articles show their dates, and Port Averil's have none" {
+  expect edition(clipped([mill_b])).map(it => shown_time(it.filed)) == ["5 January 2027, 06:10"]
+  expect shown_time("0999-12-31 00:00") == "31 December 999, 00:00"
+  expect shown_time("06:10") == "06:10" and shown_time("") == ""
+}
