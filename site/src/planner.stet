@@ -1,25 +1,35 @@
-// The reading list that's under way in this tab.
+// The reading list that's under way in this tab, for each collection.
 import storage
+import ./collections { Collection }
 import ./reader
 import ./rules/plan
 import ./rules/ranking { Entry }
 import ./rules/sitting { Minutes, Sitting }
 
-live saved = storage.slot("sitting", Sitting {}, area: :session)
+live day_sitting = storage.slot("sitting", Sitting {}, area: :session)
+live own_sitting = storage.slot("own-sitting", Sitting {}, area: :session)
 
-pub live sitting = @saved.value
+pub live sitting = if collections.is_mine { @own_sitting.value } else { @day_sitting.value }
 pub live finished = @sitting.finished(reader.read)
 pub live remaining = @sitting.remaining(reader.found, reader.read)
 
-pub fn start(minutes: Minutes) { @saved.set(Sitting { minutes }) }
+fn change_sitting(change: pure fn(edit Sitting)) {
+  if collections.is_mine { @own_sitting.change(change) } else { @day_sitting.change(change) }
+}
 
-pub fn set_minutes(minutes: Minutes) { @saved.change(it => it.minutes = minutes) }
+pub fn start(minutes: Minutes) { change_sitting(it => it = Sitting { minutes }) }
+
+pub fn start_over(collection: Collection) {
+  if collection == :mine { @own_sitting.set(Sitting {}) } else { @day_sitting.set(Sitting {}) }
+}
+
+pub fn set_minutes(minutes: Minutes) { change_sitting(it => it.minutes = minutes) }
 
 pub fn finish(entry: Entry) {
-  @saved.change(it => it.finish(entry.article.id, plan.seconds_to_read(entry)))
+  change_sitting(it => it.finish(entry.article.id, plan.seconds_to_read(entry)))
   reader.mark_read(entry.article)
 }
 
-pub fn skip(id: Str) { @saved.change(it => it.skipped.push(id)) }
+pub fn skip(id: Str) { change_sitting(it => it.skipped.push(id)) }
 
-pub fn restore_skipped() { @saved.change(it => it.skipped.clear()) }
+pub fn restore_skipped() { change_sitting(it => it.skipped.clear()) }

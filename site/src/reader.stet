@@ -1,23 +1,32 @@
-// What the reader has read, and the list that follows from it.
+// What the reader has read in each collection, and the list that follows from it.
 import storage
 import widgets/toasts
-import ./news/edition
+import ./collections { Collection }
 import ./rules/article { Article }
 import ./rules/history { History }
 import ./rules/ranking
 import ./rules/search { Search }
 
-pub live articles = edition.load()
+live day_history = storage.slot("history", History {})
+live own_history = storage.slot("own-history", History {})
+live day_search = storage.slot("search", Search {}, area: :session)
+live own_search = storage.slot("own-search", Search {}, area: :session)
 
-live saved = storage.slot("history", History {})
-live saved_search = storage.slot("search", Search {}, area: :session)
+live history = if collections.is_mine { @own_history.value } else { @day_history.value }
 
-pub live read = @saved.value.articles(@articles)
-pub live search = @saved_search.value
+pub live articles = collections.articles
+pub live read = @history.articles(@articles)
+pub live search = if collections.is_mine { @own_search.value } else { @day_search.value }
 pub live found = @articles.filter(article => @search.matches(article))
 pub live ranked = ranking.rank(@found, @read)
 
-pub fn mark_read(article: Article) { @saved.change(it => it.mark_read(article.text_id)) }
+fn change_history(collection: Collection, change: pure fn(edit History)) {
+  if collection == :mine { @own_history.change(change) } else { @day_history.change(change) }
+}
+
+pub fn mark_read(article: Article) {
+  change_history(collections.holding(article.id), it => it.mark_read(article.text_id))
+}
 
 // Marks an article as read, says how the list shrank, and offers to take it back.
 pub action mark_read_with_undo(article: Article) {
@@ -33,15 +42,21 @@ pub action mark_read_with_undo(article: Article) {
   if await toasts.show_with_button(notice, "Undo") { mark_unread(article) }
 }
 
-pub fn mark_unread(article: Article) { @saved.change(it => it.mark_unread(article.text_id)) }
-
-pub fn start_over() {
-  mark_read_with_undo.stop()
-  @saved.set(History {})
+pub fn mark_unread(article: Article) {
+  change_history(collections.holding(article.id), it => it.mark_unread(article.text_id))
 }
 
-pub fn search_for(words: Str) { @saved_search.change(it => it.words = words) }
+pub fn start_over(collection: Collection) {
+  mark_read_with_undo.stop()
+  if collection == :mine { @own_history.set(History {}) } else { @day_history.set(History {}) }
+}
 
-pub fn choose_topic(topic: Text?) { @saved_search.change(it => it.topic = copy topic) }
+fn change_search(change: pure fn(edit Search)) {
+  if collections.is_mine { @own_search.change(change) } else { @day_search.change(change) }
+}
 
-pub fn clear_search() { @saved_search.set(Search {}) }
+pub fn search_for(words: Str) { change_search(it => it.words = words) }
+
+pub fn choose_topic(topic: Text?) { change_search(it => it.topic = copy topic) }
+
+pub fn clear_search() { change_search(it => it = Search {}) }

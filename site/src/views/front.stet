@@ -4,7 +4,7 @@ import ../planner
 import ../reader
 import ./layout { Layout }
 import ./row { Row }
-import ./search_bar { SearchBar }
+import ./search_bar { SearchBar, no_matches }
 import ./shelves { HiddenShelf, ReadShelf }
 import ./skyline { Skyline }
 
@@ -76,7 +76,7 @@ view NothingListed() {
 }
 
 fn heading(found: Int, listed: Int) -> Text {
-  if found == 0 { return "Nothing today matches that." }
+  if found == 0 { return no_matches() }
   if listed == 0 { return "You’re all caught up." }
   "{listed.with_noun("article has", "articles have")} something you haven’t seen."
 }

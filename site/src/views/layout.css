@@ -25,6 +25,14 @@
   color: var(--muted-foreground);
 }
 
+.switcher {
+  display: flex;
+  flex-wrap: wrap;
+  align-items: center;
+  gap: 0.5rem 1rem;
+  padding-top: 0.75rem;
+}
+
 nav {
   display: flex;
   gap: 1.4rem;
@@ -47,12 +55,6 @@ nav a[aria-current] {
   box-shadow: 0 3px var(--fresh);
 }
 
-@media (width < 52rem) {
-  .dateline {
-    display: none;
-  }
-}
-
 @media (width < 36rem) {
   nav {
     width: 100%;
@@ -60,5 +62,5 @@ nav a[aria-current] {
 }
 
 main {
-  padding-top: 1.75rem;
+  padding-top: 1.25rem;
 }

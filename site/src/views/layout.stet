@@ -2,6 +2,7 @@ import router
 import widgets/dialog
 import widgets/toasts
 import widgets/tooltips
+import ../collections { Collection }
 
 pub view Layout(children: view()) {
   screen = router.segments().first() else ""
@@ -9,7 +10,6 @@ pub view Layout(children: view()) {
   <div class="page">
     <header class="masthead">
       <a class="nameplate" href="/">"Only the " <mark>"New Parts"</mark></a>
-      <p class="dateline">"Port Averil · Tuesday · every word made up"</p>
       <nav>
         <a href="/" aria-current={if screen == "" { "page" }}>
           "News"
@@ -22,10 +22,29 @@ pub view Layout(children: view()) {
         </a>
       </nav>
     </header>
+    <Switcher/>
     <main>children()</main>
     <toasts.ToastList/>
     <dialog.ConfirmDialog/>
     <tooltips.Tooltips/>
+  </div>
+}
+
+view Switcher() {
+  <div class="switcher">
+    <div class="segmented" role="group" aria-label="Collection">
+      for collection in Collection.all {
+        <button
+          aria-current={if collections.chosen == collection { "true" }}
+          on.click={collections.choose(collection)}
+        >
+          {collection.label}
+        </button>
+      }
+    </div>
+    <p class="dateline">
+      if collections.is_mine { "Kept only in this browser" } else { "Tuesday · every word made up" }
+    </p>
   </div>
 }
 

@@ -6,7 +6,7 @@ import ../rules/sitting { Minutes }
 import ../rules/updates
 import ./annotated { UpdateNote }
 import ./layout { Layout }
-import ./search_bar { SearchBar }
+import ./search_bar { SearchBar, no_matches }
 import ./steps { CurrentStep, FinishedStep, LaterStep, duration }
 
 const choices: List<Minutes> = [2, 5, 10, 15]
@@ -75,7 +75,7 @@ view Ending() {
       <h2>"That’s your time."</h2>
       <p>"{listed.size.with_noun("article still has", "articles still have")} something new."</p>
     } else if reader.found.is_empty() {
-      <h2>"Nothing today matches that."</h2>
+      <h2>{no_matches()}</h2>
     } else if listed.is_empty() {
       <h2>"You’re all caught up."</h2>
     } else if unskipped.is_empty() {

@@ -1,6 +1,7 @@
 // The articles that have left the list, so that nothing is ever out of reach.
 import icons { Icon }
 import widgets/dialog
+import ../collections
 import ../planner
 import ../reader
 import ../rules/article { Article, shown_time }
@@ -37,10 +38,12 @@ pub view ReadShelf() {
 action start_over() {
   skip if running
 
-  detail = "Every article will go back in the list."
+  // Back still works while she's being asked, and may lead to the other collection.
+  collection = collections.chosen
+  detail = "Every article in “{collection.label}” will go back in the list."
   if await dialog.confirm("Forget what you’ve read?", detail: detail, accept: "Forget it all") {
-    reader.start_over()
-    planner.start(10)
+    reader.start_over(collection)
+    planner.start_over(collection)
   }
 }
 
