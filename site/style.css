@@ -55,6 +55,11 @@ h1 {
   color: var(--muted-foreground);
 }
 
+.form-screen {
+  max-width: 44rem;
+  margin-inline: auto;
+}
+
 .copy {
   font: 1.19rem / 1.65 var(--serif);
   overflow-wrap: anywhere;

@@ -1,3 +1,4 @@
+import ./views/adding
 import ./views/front
 import ./views/layout { Layout, Missing }
 import ./views/reading

@@ -20,6 +20,7 @@ var remembered = Collection.from_name(Storage.get(:local, storage_key) else "") 
 // The collection that the screen's address belongs to, if it belongs to just one.
 live addressed: Collection? = match router.segments() {
   ["articles", id, ..] if holding(id) == :mine or @port_averil.any(it => it.id == id) => holding(id)
+  ["add"] => :mine
   else => none
 }
 

@@ -1,7 +1,7 @@
 // Helpers for the tests of her own articles.
 import json
 import test_tabs { BrowserTab, css, open_tab }
-import ./rules/details { Details }
+import ./rules/details { Details, Field }
 import ./rules/samples { clipped }
 
 // Opens "My articles" with these already added, at /articles/mine-0, /articles/mine-1 and so on.
@@ -16,3 +16,34 @@ pub fn open_with(all: [Details]) -> BrowserTab {
 pub fn headlines(tab: BrowserTab) -> List<Text> { tab.texts(css(".entry h2")) }
 
 pub fn chosen(tab: BrowserTab) -> List<Text> { tab.texts(css(".switcher [aria-current]")) }
+
+// A long text is pasted, since typing it a key at a time would be slow.
+pub fn fill_in(tab: BrowserTab, details: Details) {
+  for field in [Field.story, :outlet, :headline, :date, :time] {
+    tab.type(field.label, details.get(field))
+  }
+
+  tab.type("Text", "")
+  tab.paste("Text", details.text)
+}
+
+pub fn typed(tab: BrowserTab) -> Details {
+  var details = Details {}
+  for field in Field.all { details = details.having(field, tab.value(field.label)) }
+  details
+}
+
+// Adds each of these through the form, and returns to the list.
+pub fn add(tab: BrowserTab, all: [Details]) {
+  tab.click("My articles")
+  tab.click("Add an article")
+  for details in all {
+    fill_in(tab, details)
+    tab.click("Add it")
+    expect tab.texts(css(".receipt a")) == [details.headline]
+  }
+
+  tab.click("News")
+}
+
+pub fn refusals(tab: BrowserTab) -> List<Text> { tab.texts(css(".refusal p")) }

@@ -40,6 +40,16 @@ pub fn filed_under(typed: Details, others: [Clipping]) -> Details {
   Details { ..tidy, story: first.details.story }
 }
 
+// Her stories, in the order that she began them.
+pub fn stories(clippings: [Clipping]) -> List<Text> {
+  var found = List<Text>()
+  for it in clippings.sorted_by(it => (it.serial, it.id[..])) {
+    if not found.any(story => is_same_story(story, it.details.story)) { found.push(it.details.story) }
+  }
+
+  found
+}
+
 // Her articles, by when they were filed and then by when they were added.
 pub fn edition(clippings: [Clipping]) -> List<Article> {
   articles = clippings

@@ -35,6 +35,19 @@ pub fn Details.get(self, field: Field) -> Str {
   }
 }
 
+pub fn Details.having(self, field: Field, value: Str) -> Details {
+  claim every other: Field { result.get(other) == if other == field { value } else { @get(other) } }
+
+  match field {
+    :story => Details { ..self, story: value }
+    :outlet => Details { ..self, outlet: value }
+    :headline => Details { ..self, headline: value }
+    :date => Details { ..self, date: value }
+    :time => Details { ..self, time: value }
+    :text => Details { ..self, text: value }
+  }
+}
+
 // The same without stray spaces in its names. The text is kept exactly as she gave it.
 pub fn Details.tidied(self) -> Details {
   Details {

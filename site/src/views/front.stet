@@ -2,6 +2,7 @@
 import router
 import ../planner
 import ../reader
+import ./adding { HowToBegin }
 import ./layout { Layout }
 import ./row { Row }
 import ./search_bar { SearchBar, no_matches }
@@ -9,6 +10,10 @@ import ./shelves { HiddenShelf, ReadShelf }
 import ./skyline { Skyline }
 
 pub view Front() at "/" in Layout {
+  if reader.articles.is_empty() { <HowToBegin/> } else { <News/> }
+}
+
+view News() {
   live ranked = reader.ranked
 
   <title>"Only the New Parts"</title>

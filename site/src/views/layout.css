@@ -33,6 +33,10 @@
   padding-top: 0.75rem;
 }
 
+.add {
+  margin-inline-start: auto;
+}
+
 nav {
   display: flex;
   gap: 1.4rem;

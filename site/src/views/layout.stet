@@ -1,3 +1,4 @@
+import icons { Icon }
 import router
 import widgets/dialog
 import widgets/toasts
@@ -43,8 +44,11 @@ view Switcher() {
       }
     </div>
     <p class="dateline">
-      if collections.is_mine { "Kept only in this browser" } else { "Tuesday · every word made up" }
+      if collections.is_mine { "Kept only in this browser" } else { "Port Averil · Tuesday · every word made up" }
     </p>
+    if collections.is_mine and router.segments() != ["add"] {
+      <a class="button small add" href="/add"><Icon name={icons.plus}/>"Add an article"</a>
+    }
   </div>
 }
 

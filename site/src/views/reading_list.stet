@@ -4,6 +4,7 @@ import ../reader
 import ../rules/plan
 import ../rules/sitting { Minutes }
 import ../rules/updates
+import ./adding { HowToBegin }
 import ./annotated { UpdateNote }
 import ./layout { Layout }
 import ./search_bar { SearchBar, no_matches }
@@ -12,6 +13,10 @@ import ./steps { CurrentStep, FinishedStep, LaterStep, duration }
 const choices: List<Minutes> = [2, 5, 10, 15]
 
 pub view ReadingList() at "/reading-list" in Layout {
+  if reader.articles.is_empty() { <HowToBegin/> } else { <Proposal/> }
+}
+
+view Proposal() {
   <title>"Reading list · Only the New Parts"</title>
   <header>
     <h1>"Your next {planner.sitting.minutes.with_noun("minute", "minutes")}"</h1>
