@@ -20,7 +20,10 @@ pub fn add(typed: Details) -> Text fails Refusal {
   added.id
 }
 
-// A tab that was frozen may have missed another's changes, so every change begins with this.
+pub fn remove(id: Str) { write(id, none) }
+
+// A tab that was frozen may have missed another's changes, so anything that's saved begins with
+// this.
 fn refresh() { @all = stored() }
 
 fn write(id: Str, text: Str?) {

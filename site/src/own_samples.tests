@@ -34,7 +34,7 @@ pub fn typed(tab: BrowserTab) -> Details {
 }
 
 // Adds each of these through the form, and returns to the list.
-pub fn add(tab: BrowserTab, all: [Details]) {
+pub fn add_each(tab: BrowserTab, all: [Details]) {
   tab.click("My articles")
   tab.click("Add an article")
   for details in all {
@@ -47,3 +47,10 @@ pub fn add(tab: BrowserTab, all: [Details]) {
 }
 
 pub fn refusals(tab: BrowserTab) -> List<Text> { tab.texts(css(".refusal p")) }
+
+// Removes the article at `address`, which leads back to the list.
+pub fn remove_at(tab: BrowserTab, address: Str) {
+  tab.visit(address)
+  tab.click("Remove")
+  tab.click("Remove it")
+}

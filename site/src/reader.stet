@@ -1,8 +1,11 @@
 // What the reader has read in each collection, and the list that follows from it.
 import storage
 import widgets/toasts
+import ./clippings
 import ./collections { Collection }
 import ./rules/article { Article }
+import ./rules/clipping
+import ./rules/details { is_same_story }
 import ./rules/history { History }
 import ./rules/ranking
 import ./rules/search { Search }
@@ -19,6 +22,17 @@ pub live read = @history.articles(@articles)
 pub live search = if collections.is_mine { @own_search.value } else { @day_search.value }
 pub live found = @articles.filter(article => @search.matches(article))
 pub live ranked = ranking.rank(@found, @read)
+
+live own_stories = clipping.stories(clippings.all)
+
+// A search for one of her stories follows its spelling, and goes with its last article.
+task follow_story {
+  restart on @own_stories
+
+  topic = @own_search.value.topic else return
+  story = @own_stories.first_where(it => is_same_story(it, topic)).map(it => copy it)
+  if story != topic { @own_search.change(it => it.topic = copy story) }
+}
 
 fn change_history(collection: Collection, change: pure fn(edit History)) {
   if collection == :mine { @own_history.change(change) } else { @day_history.change(change) }

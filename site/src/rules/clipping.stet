@@ -44,7 +44,9 @@ pub fn filed_under(typed: Details, others: [Clipping]) -> Details {
 pub fn stories(clippings: [Clipping]) -> List<Text> {
   var found = List<Text>()
   for it in clippings.sorted_by(it => (it.serial, it.id[..])) {
-    if not found.any(story => is_same_story(story, it.details.story)) { found.push(it.details.story) }
+    if not found.any(story => is_same_story(story, it.details.story)) {
+      found.push(it.details.story)
+    }
   }
 
   found

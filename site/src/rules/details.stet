@@ -36,7 +36,9 @@ pub fn Details.get(self, field: Field) -> Str {
 }
 
 pub fn Details.having(self, field: Field, value: Str) -> Details {
-  claim every other: Field { result.get(other) == if other == field { value } else { @get(other) } }
+  claim every other: Field {
+    result.get(other) == if other == field { value } else { @get(other) }
+  }
 
   match field {
     :story => Details { ..self, story: value }

@@ -4,7 +4,15 @@ import ./details { Details }
 import ./ranking
 
 pub fn sample(id: Str, text: Str, filed: Str = "09:00", topic: Str = "Bridge") -> Article {
-  Article { id, text_id: id, topic, outlet: "The {id}", filed, headline: "News from {id}", body: Body(text) }
+  Article {
+    id,
+    text_id: id,
+    topic,
+    outlet: "The {id}",
+    filed,
+    headline: "News from {id}",
+    body: Body(text),
+  }
 }
 
 // Whether all of `text` is dimmed for someone who has read `seen`, however the two are split.

@@ -1,6 +1,6 @@
 import json
 import test_tabs { css, open_blank_tab, open_tab, role, wait }
-import ../own_samples { add, chosen, fill_in, headlines, open_with, refusals, typed }
+import ../own_samples { add_each, chosen, fill_in, headlines, open_with, refusals, typed }
 import ../rules/samples { clipped, mill_a, mill_b, mill_c }
 import ./audit { update_notes }
 
@@ -16,7 +16,7 @@ test "an empty collection says how to begin" {
 
 test "adding an earlier report changes the notes in the others" {
   tab = open_tab("/")
-  add(tab, [mill_b, mill_c])
+  add_each(tab, [mill_b, mill_c])
   tab.click("Mill fire latest")
   expect update_notes(tab) == [
     "Later changed | Crews rescued twelve people from the building. | Post, 5 January 2027, 09:00",
@@ -25,7 +25,7 @@ test "adding an earlier report changes the notes in the others" {
   tab.click("Twelve saved")
   expect update_notes(tab) == []
 
-  add(tab, [Details { ..mill_a, story: " mill  FIRE" }])
+  add_each(tab, [Details { ..mill_a, story: " mill  FIRE" }])
   expect tab.texts(css(".topics button")) == ["All topics", "Mill fire"]
   expect headlines(tab) == ["Fire at the mill", "Mill fire latest", "Twelve saved"]
   herald = "Herald, 5 January 2027, 06:10"
@@ -116,7 +116,7 @@ test "a refusal says what's wrong, adds nothing, and keeps what she typed throug
 
 test "a fiftieth article, with a text of 20,000 characters, is taken" {
   tab = open_with(List.filled(49, mill_a))
-  add(tab, [Details { ..mill_b, text: "Mill fire ".repeat(2000) }])
+  add_each(tab, [Details { ..mill_b, text: "Mill fire ".repeat(2000) }])
   expect headlines(tab).size == 50
 }
 

@@ -110,7 +110,6 @@ fn complaint(field: Field, fault: Fault) -> Text {
   match fault {
     :missing => "The {field.name} is needed."
     :malformed => "The {field.name} isn’t valid."
-    :too_long(characters) =>
-      "The {field.name} has {characters.with_commas()} characters, and the limit is {field.most_characters.with_commas()}."
+    :too_long(characters) => "The {field.name} has {characters.with_commas()} characters, and the limit is {field.most_characters.with_commas()}."
   }
 }

@@ -44,7 +44,11 @@ view Switcher() {
       }
     </div>
     <p class="dateline">
-      if collections.is_mine { "Kept only in this browser" } else { "Port Averil · Tuesday · every word made up" }
+      if collections.is_mine {
+        "Kept only in this browser"
+      } else {
+        "Port Averil · Tuesday · every word made up"
+      }
     </p>
     if collections.is_mine and router.segments() != ["add"] {
       <a class="button small add" href="/add"><Icon name={icons.plus}/>"Add an article"</a>
@@ -56,6 +60,15 @@ pub view Missing() {
   <title>"Not found · Only the New Parts"</title>
   <div class="empty">
     <h1>"That isn’t in today’s news."</h1>
+    <a href="/">"Back to the list"</a>
+  </div>
+}
+
+pub view Gone() {
+  <title>"Gone · Only the New Parts"</title>
+  <div class="empty">
+    <h1>"That article is gone."</h1>
+    <p>"It has been removed, or it was added in another browser."</p>
     <a href="/">"Back to the list"</a>
   </div>
 }

@@ -11,8 +11,15 @@ article {
   font-size: 0.85rem;
 }
 
-.back {
+.tools {
+  display: flex;
+  align-items: center;
+  gap: 0.25rem;
   margin-bottom: 1.25rem;
+}
+
+.back {
+  margin-inline-end: auto;
   text-decoration: none;
 }
 

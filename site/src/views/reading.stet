@@ -2,12 +2,16 @@
 import browser
 import icons { Icon }
 import router
+import widgets/dialog
+import widgets/toasts
+import ../clippings
+import ../collections
 import ../reader
 import ../rules/article { Article }
 import ../rules/novelty { Source }
 import ../rules/ranking
 import ./annotated { Annotated }
-import ./layout { Layout, Missing }
+import ./layout { Gone, Layout, Missing }
 import ./parts { Byline, Legend, Tally }
 import ./plain_text { PlainText }
 
@@ -16,16 +20,22 @@ pub fn address(source: Source) -> Href { sentence_address(source.article, source
 pub fn sentence_address(id: Str, position: Int) -> Href { "/articles/{id}?sentence={position}" }
 
 pub view Reading(id: Text, sentence: Int? = none) at "/articles/{id}" in Layout {
-  match reader.articles.first_where(it => it.id == id) {
-    some(article) => <Story article={article} spotlight={sentence}/>
-    none => <Missing/>
+  if reader.articles.first_where(it => it.id == id) is some(article) {
+    <Story article={article} spotlight={sentence}/>
+  } else if collections.holding(id) == :mine {
+    <Gone/>
+  } else {
+    <Missing/>
   }
 }
 
 view Story(article: Article, spotlight: Int?) {
   <title>"{article.headline} · Only the New Parts"</title>
   <article>
-    <a class="back" href="/"><Icon name={icons.arrow_left}/>"All articles"</a>
+    <div class="tools">
+      <a class="back" href="/"><Icon name={icons.arrow_left}/>"All articles"</a>
+      if collections.holding(article.id) == :mine { <OwnTools article={article}/> }
+    </div>
     <Byline article={article}/>
     <h1>{article.headline}</h1>
     if ranking.is_read(article, reader.read) {
@@ -34,6 +44,30 @@ view Story(article: Article, spotlight: Int?) {
       <Unread article={article} spotlight={spotlight}/>
     }
   </article>
+}
+
+view OwnTools(article: Article) {
+  action remove() {
+    skip if running
+
+    detail = "“{article.headline}” will be gone for good."
+    is_sure = await dialog.confirm(
+      "Remove this article?",
+      detail: detail,
+      accept: "Remove it",
+      is_destructive: true,
+    )
+    if not is_sure { return }
+    clippings.remove(article.id) catch _ {
+      toasts.show("This browser couldn’t remove it.", kind: :error)
+      return
+    }
+
+    toasts.show("Removed.")
+    router.push("/")
+  }
+
+  <button class="ghost small" on.click={remove()}><Icon name={icons.trash_2}/>"Remove"</button>
 }
 
 view Unread(article: Article, spotlight: Int?) {

@@ -47,7 +47,7 @@ view Timeline() {
   steps = planner.remaining
   seconds = steps.sum(plan.seconds_to_read)
   spare = max(planner.sitting.seconds_left(reader.read) - seconds, 0)
-  skipped = planner.sitting.skipped.size
+  skipped = reader.articles.count(it => planner.sitting.skipped.has(it.id))
 
   <div class="timeline" aria-hidden="true">
     for done in planner.finished { <i class="spent" style.flex-grow={done.seconds}></i> }

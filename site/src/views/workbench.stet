@@ -34,7 +34,15 @@ live texts = @saved.value
 live is_too_long = max(@texts.seen.char_count(), @texts.next.char_count()) > most_characters
 
 fn pasted(name: Str, text: Str) -> Article {
-  Article { id: name, text_id: name, topic: "", outlet: name, filed: "", headline: "", body: Body(text) }
+  Article {
+    id: name,
+    text_id: name,
+    topic: "",
+    outlet: name,
+    filed: "",
+    headline: "",
+    body: Body(text),
+  }
 }
 
 fn address(source: Source) -> Href { "/try?sentence={source.position}#spotlight" }
