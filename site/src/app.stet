@@ -1,6 +1,7 @@
 import widgets/dialog
 import ./clippings
 import ./views/adding
+import ./views/editor
 import ./views/front
 import ./views/layout { Layout, Missing }
 import ./views/reading

@@ -5,6 +5,7 @@ import page
 import storage
 import ./rules/clipping { Clipping, Refusal }
 import ./rules/details { Details }
+import ./rules/editing { Edit }
 
 const prefix = "article/"
 
@@ -18,6 +19,22 @@ pub fn add(typed: Details) -> Text fails Refusal {
   added = clipping.added(typed, @all, page.uuid())
   write(added.id, json.encode(added))
   added.id
+}
+
+// The article as it's saved, and as it would be after the edit. This saves nothing.
+pub fn try_edit(id: Str, change: Edit) -> (Clipping, Clipping) fails Refusal {
+  saved = latest(id)
+  (saved, editing.edited(saved, change, @all.filter(it => it.id != id), page.uuid()))
+}
+
+pub fn replace(before: Clipping, after: Clipping) fails Refusal {
+  if latest(before.id) != before { fail Refusal.changed }
+  write(before.id, json.encode(after))
+}
+
+fn latest(id: Str) -> Clipping {
+  refresh()
+  copy (@all.first_where(it => it.id == id) else fail Refusal.gone)
 }
 
 pub fn remove(id: Str) { write(id, none) }

@@ -38,6 +38,8 @@ fn change_history(collection: Collection, change: pure fn(edit History)) {
   if collection == :mine { @own_history.change(change) } else { @day_history.change(change) }
 }
 
+pub fn has_read_own(text_id: Str) -> Bool { @own_history.value.ids.has(text_id) }
+
 pub fn mark_read(article: Article) {
   change_history(collections.holding(article.id), it => it.mark_read(article.text_id))
 }

@@ -12,7 +12,8 @@ pub const id_prefix = "mine-"
 pub data Clipping { key id: Text, serial: Int, text_id: Text, details: Details }
 pub Clipping is Json { is_saved = true }
 
-pub type Refusal = invalid | full | unsaved
+// `changed` is for an article that another tab saved while she was being asked about an edit.
+pub type Refusal = invalid | full | unsaved | gone | changed
 
 // The clipping to save beside `others`. `token` has to be one that has never been used, so that no
 // old address or read mark can lead to it.

@@ -64,7 +64,11 @@ pub view Missing() {
   </div>
 }
 
-pub view Gone() {
+pub view NoArticle(id: Str) {
+  if collections.holding(id) == :mine { <Gone/> } else { <Missing/> }
+}
+
+view Gone() {
   <title>"Gone · Only the New Parts"</title>
   <div class="empty">
     <h1>"That article is gone."</h1>

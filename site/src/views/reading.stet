@@ -11,7 +11,7 @@ import ../rules/article { Article }
 import ../rules/novelty { Source }
 import ../rules/ranking
 import ./annotated { Annotated }
-import ./layout { Gone, Layout, Missing }
+import ./layout { Layout, NoArticle }
 import ./parts { Byline, Legend, Tally }
 import ./plain_text { PlainText }
 
@@ -22,10 +22,8 @@ pub fn sentence_address(id: Str, position: Int) -> Href { "/articles/{id}?senten
 pub view Reading(id: Text, sentence: Int? = none) at "/articles/{id}" in Layout {
   if reader.articles.first_where(it => it.id == id) is some(article) {
     <Story article={article} spotlight={sentence}/>
-  } else if collections.holding(id) == :mine {
-    <Gone/>
   } else {
-    <Missing/>
+    <NoArticle id={id}/>
   }
 }
 
@@ -67,6 +65,7 @@ view OwnTools(article: Article) {
     router.push("/")
   }
 
+  <a class="button ghost small" href="/articles/{article.id}/edit"><Icon name={icons.pencil}/>"Edit"</a>
   <button class="ghost small" on.click={remove()}><Icon name={icons.trash_2}/>"Remove"</button>
 }
 
