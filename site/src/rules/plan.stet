@@ -57,6 +57,20 @@ fn best_next(candidates: [Article], seen: [Article], seconds: Int) -> Entry? {
     .min_by(entry => -worth(entry))
 }
 
+// Of the articles that a list would propose if it had the time, the one that takes the least.
+pub fn shortest(listed: [Entry]) -> Entry? {
+  claim (result is none) == listed.all(entry => worth(entry) <= 0)
+  claim if result is some(found) {
+    listed.has(found)
+      and worth(found) > 0
+      and every entry in listed {
+        if worth(entry) > 0 { seconds_to_read(found) <= seconds_to_read(entry) }
+      }
+  }
+
+  listed.filter(entry => worth(entry) > 0).min_by(entry => seconds_to_read(entry))
+}
+
 // An earlier version counts against an article here, since it could leave her with the wrong
 // figure.
 pub fn worth(entry: Entry) -> Int { entry.score() - 2 * entry.superseded_count() }

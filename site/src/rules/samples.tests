@@ -72,3 +72,10 @@ pub fn clipped(all: [Details]) -> List<Clipping> {
   for i, details in all { own.push(clipping.added(details, own, "{i}")) }
   own
 }
+
+// A sentence of eight words for each room.
+pub fn searched(first_room: Int, last_room: Int) -> Details {
+  rooms = List.filled_by(last_room - first_room + 1, i => first_room + i)
+  text = rooms.map(room => "Crews searched room {room} of the old mill.").join(" ")
+  Details { ..mill_a, headline: "Rooms {first_room} to {last_room}", text }
+}

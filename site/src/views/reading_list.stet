@@ -73,12 +73,17 @@ view Timeline() {
 view Ending() {
   listed = reader.ranked.listed
   unskipped = listed.filter(entry => not planner.sitting.skipped.has(entry.article.id))
-  is_out_of_time = unskipped.any(entry => plan.worth(entry) > 0)
+  shortest = plan.shortest(unskipped)
+  is_out_of_time = shortest is not none and not planner.finished.is_empty()
 
   <div class="empty" id="current" tabindex="-1">
     if is_out_of_time {
       <h2>"That’s your time."</h2>
       <p>"{listed.size.with_noun("article still has", "articles still have")} something new."</p>
+    } else if shortest is some(entry) {
+      <h2>"Nothing fits in {planner.sitting.minutes.with_noun("minute", "minutes")}."</h2>
+      <p>"The shortest article worth reading needs {duration(plan.seconds_to_read(entry))}."</p>
+      <a href="/articles/{entry.article.id}">{entry.article.headline}</a>
     } else if reader.found.is_empty() {
       <h2>{no_matches()}</h2>
     } else if listed.is_empty() {

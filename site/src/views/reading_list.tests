@@ -1,5 +1,7 @@
 import test_tabs { BrowserTab, css, open_tab }
 import ../news/edition
+import ../own_samples { open_with }
+import ../rules/samples { mill_a, searched }
 import ./audit { audit_article, audit_updates, by_headline, update_notes }
 
 with test_tabs
@@ -221,4 +223,27 @@ test "what has changed comes above the button that clears it" {
     == ["That’s your time.", "Changed since", "Plan another ten minutes"]
   tab.click("Plan another ten minutes")
   expect changed_since(tab) == []
+}
+
+test "if nothing fits, the list gives the time that the shortest needs" {
+  tab = open_with([searched(1, 200), searched(1, 100)])
+  tab.click("Reading list")
+  tab.click("5 min")
+  expect tab.texts(css("#current > *")) == [
+    "Nothing fits in 5 minutes.",
+    "The shortest article worth reading needs 5 min 40 s.",
+    "Rooms 1 to 100",
+  ]
+  tab.click("10 min")
+  expect tab.texts(css(".step h2, .time")) == ["Rooms 1 to 100", "5 min 40 s"]
+  tab.click("Skip it")
+  expect tab.is_visible("The shortest article worth reading needs 11 min.")
+}
+
+test "once she has finished something, it's her time that has run out" {
+  tab = open_with([mill_a, searched(1, 100)])
+  tab.click("Reading list")
+  tab.click("2 min")
+  tab.click(next)
+  expect tab.is_visible("That’s your time.")
 }
