@@ -2,6 +2,9 @@
   max-width: 72rem;
   margin-inline: auto;
   padding: 0 clamp(1rem, 4vw, 2.5rem) 5rem;
+
+  /* What she pastes may have a word that's wider than a phone. */
+  overflow-wrap: anywhere;
 }
 
 .masthead {

@@ -26,6 +26,19 @@ b {
   gap: 2px;
 }
 
+.strip.long {
+  flex: 0 1 14.5rem;
+  flex-wrap: nowrap;
+  gap: 0;
+  border-radius: 2px;
+  overflow: hidden;
+}
+
+.long .swatch {
+  width: 0;
+  border-radius: 0;
+}
+
 .legend {
   display: flex;
   flex-wrap: wrap;

@@ -40,10 +40,32 @@ pub view Forecast(entry: Entry, planned: Entry) {
   </p>
 }
 
+// A longer article's pieces wouldn't fit on a line, so they're run together in a bar of this length.
+const most_pieces = 16
+
 view Strip(entry: Entry) {
-  <span class="strip" aria-hidden="true">
-    for i, verdict in entry.verdicts key i { <i class="swatch {tone(verdict)}"></i> }
+  is_long = entry.verdicts.size > most_pieces
+
+  <span class="strip" class.long={is_long} aria-hidden="true">
+    if is_long {
+      for i, (pen, size) in runs(entry.verdicts) key i {
+        <i class="swatch {pen}" style.flex-grow={size}></i>
+      }
+    } else {
+      for i, verdict in entry.verdicts key i { <i class="swatch {tone(verdict)}"></i> }
+    }
   </span>
+}
+
+// The tone of each stretch of like sentences, and how many it has.
+fn runs(verdicts: [Verdict]) -> List<(Literal, Int)> {
+  var found = List<(Literal, Int)>()
+  for i, verdict in verdicts {
+    if i == 0 or tone(verdict) != tone(verdicts[i - 1]) { found.push((tone(verdict), 0)) }
+    found[found.size - 1].1 += 1
+  }
+
+  found
 }
 
 view Count(entry: Entry) {

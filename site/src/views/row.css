@@ -10,6 +10,7 @@
 
 .entry::before {
   content: counter(rank);
+  white-space: nowrap;
   font: italic 1.5rem / 1 var(--serif);
   color: var(--muted-foreground);
 }

@@ -8,7 +8,7 @@ figure {
 
 .skyline {
   display: flex;
-  gap: clamp(5px, 1.4vw, 18px);
+  gap: min(clamp(5px, 1.4vw, 18px), 25% / var(--stories));
 }
 
 .story {
@@ -36,15 +36,18 @@ figure {
 }
 
 i {
-  flex: none;
+  flex: 0 1 auto;
   transition: height 0.9s cubic-bezier(0.3, 0, 0.1, 1);
 }
 
-/* The stripes are as tall as `sentence_pixels` in skyline.stet. */
 .changed,
 .earlier,
 .fresh {
-  background: repeating-linear-gradient(to top, transparent 0 1px, var(--pen) 1px 9px);
+  background: var(--pen);
+}
+
+.striped :is(.changed, .earlier, .fresh) {
+  background: repeating-linear-gradient(to top, transparent 0 1px, var(--pen) 1px var(--block));
 }
 
 .changed { --pen: var(--changed); }

@@ -8,6 +8,7 @@
 
 .step::before {
   content: counter(rank);
+  white-space: nowrap;
   font: italic 1.5rem / 1 var(--serif);
   color: var(--muted-foreground);
 }
