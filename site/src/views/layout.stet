@@ -43,14 +43,9 @@ view Switcher() {
         </button>
       }
     </div>
-    <p class="dateline">
-      if collections.is_mine {
-        "Kept only in this browser"
-      } else {
-        "Port Averil · Tuesday · every word made up"
-      }
-    </p>
-    if collections.is_mine and router.segments() != ["add"] {
+    if not collections.is_mine {
+      <p class="dateline">"Port Averil · Tuesday · every word made up"</p>
+    } else if router.segments() != ["add"] {
       <a class="button small add" href="/add"><Icon name={icons.plus}/>"Add an article"</a>
     }
   </div>
