@@ -1,4 +1,7 @@
 import test_tabs { BrowserTab, css, open_tab }
+import ./own_samples { open_with }
+import ./rules/details { Details }
+import ./rules/samples { mill_a }
 
 with test_tabs
 
@@ -80,4 +83,28 @@ test "no count on the page ever rises, all the way to the end of the day" {
 test "clicking and typing at random breaks nothing" {
   set_time_limit(120s)
   open_tab(each("/", "/reading-list", "/try")).run_random_steps(60)
+}
+
+// A sentence of twenty words, none of which is in any other.
+fn filler(number: Int) -> Text {
+  name = "{number}".bytes.map(digit => "{Char(digit - '0' + 'a')}").join("")
+  "Crews {List.filled_by(19, i => "{Char(u8(i) + 'a')}u{name}").join(" ")}."
+}
+
+// `stet profile` of this test times each step.
+test "a large collection is counted rightly" {
+  set_time_limit(240s)
+
+  // These are thirty articles of 800 words, and fifty of nearly 20,000 characters.
+  (count, size) = each((30, 40), (50, 140))
+
+  // Each article has half of the sentences of the one before it.
+  tab = open_with(List.filled_by(count, i => {
+    text = List.filled_by(size, at => filler(i * size / 2 + at)).join(" ")
+    Details { ..mill_a, headline: "Report {i}", text }
+  }))
+
+  for i in 0..=10 { tab.click("Mark read: Report {2 * i}") }
+  expect tab.is_visible("10 articles with nothing to add")
+  expect counts(tab).values() == List.filled(count - 22, size) + [size / 2]
 }

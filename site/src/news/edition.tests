@@ -1,3 +1,4 @@
+import ../rules/change
 import ../rules/ranking
 import ../rules/sentence { Sentence }
 import ../rules/updates
@@ -135,6 +136,25 @@ test "each of the day's sentences is overtaken by just the last version of its f
       expect first.body.sentences[found.position] == found.latest
       expect key.get(found.latest.text) == last
       expect found.is_reversal() == found.latest.text.contains(" not ")
+    }
+  }
+}
+
+test "the sketches rule out no pair of the day's sentences that a look at their words would match" {
+  set_time_limit(120s)
+  sentences = story.articles(files[each(0..files.size)]).flat_map(article => article.body.sentences)
+  for a in sentences {
+    for b in sentences {
+      var shared = 0
+      for word in a.plain_words {
+        if b.plain_words.has(word) { shared += 1 }
+      }
+
+      percent = 200 * shared / max(a.plain_words.size + b.plain_words.size, 1)
+      expect change.resemblance(a, b) == if percent < 65 { 0 } else { percent }
+      if a.terms.all(term => b.terms.has(term)) {
+        expect a.sketch.surely_missing_from(b.sketch) == 0
+      }
     }
   }
 }

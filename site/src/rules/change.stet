@@ -12,16 +12,19 @@ pub fn Change.is_superseded(self) -> Bool { self is :earlier_figure | :earlier_n
 // Below this, two sentences are taken to be about different things.
 pub const least_resemblance = 65
 
-// The percentage of their words that two sentences share, leaving out figures and negations.
+// The percentage of their words that two sentences share, leaving out figures and negations. It's
+// 0 if they're about different things.
 pub fn resemblance(a: Sentence, b: Sentence) -> Int {
   total = a.plain_words.size + b.plain_words.size
   if total == 0 { return 0 }
+  most_shared = a.plain_words.size - a.sketch.surely_missing_from(b.sketch)
+  if 200 * most_shared < least_resemblance * total { return 0 }
   var shared = 0
   for word in a.plain_words {
     if b.plain_words.has(word) { shared += 1 }
   }
 
-  200 * shared / total
+  if 200 * shared < least_resemblance * total { 0 } else { 200 * shared / total }
 }
 
 // `is_earlier` says that `sentence` was first reported before the one that she has seen.

@@ -1,5 +1,6 @@
 // A sentence, and the rule for when one repeats another.
 import ./clauses
+import ./sketch { Sketch }
 import ./terms { Kind, Term, Word, words_of }
 
 pub type Sentence {
@@ -10,6 +11,7 @@ pub type Sentence {
   pub readonly figures: List<Term>,
   pub readonly negations: List<Term>,
   pub readonly plain_words: Set<Text>,
+  pub readonly sketch: Sketch,  // Of the plain words.
   wordings: List<List<Term>>,
   shortenings: List<List<Term>>,
 }
@@ -25,13 +27,15 @@ pub fn Sentence.new(text: Str) -> Sentence {
   words = words_of(text)
   all_terms = words.flat_map(word => word.terms)
   parts = clauses.split(words)
+  plain_words = Set.of(of_kind(all_terms, :word).map(term => term.text))
   Sentence {
     text,
     words,
     terms: all_terms,
     figures: of_kind(all_terms, :figure),
     negations: of_kind(all_terms, :negation),
-    plain_words: Set.of(of_kind(all_terms, :word).map(term => term.text)),
+    plain_words,
+    sketch: Sketch(plain_words),
     wordings: clauses.wordings(parts),
     shortenings: clauses.shortenings(parts),
   }
@@ -77,7 +81,8 @@ pub fn Sentence.repeats(self, seen: Sentence) -> Bool {
   // An exact copy is always a repeat, so the rules can't be met by matching nothing.
   claim if self == seen { result }
 
-  @figures == seen.figures
+  @sketch.surely_missing_from(seen.sketch) == 0
+    and @figures == seen.figures
     and @negations == seen.negations
     and @terms.all(term => seen.terms.has(term))
     and @wordings.any(wording => seen.wordings.has(wording) or seen.shortenings.has(wording))
