@@ -15,6 +15,9 @@ live other_tabs = storage.watch(prefix, on.outside_change: refresh())
 
 // Returns the new article's id.
 pub fn add(typed: Details) -> Text fails Refusal {
+  // She's never told that it was added unless the browser took it.
+  claim if succeeds { Storage.set returned true }
+
   refresh()
   added = clipping.added(typed, @all, page.uuid())
   write(added.id, json.encode(added))
@@ -28,6 +31,8 @@ pub fn try_edit(id: Str, change: Edit) -> (Clipping, Clipping) fails Refusal {
 }
 
 pub fn replace(before: Clipping, after: Clipping) fails Refusal {
+  claim if succeeds { Storage.set returned true }
+
   if latest(before.id) != before { fail Refusal.changed }
   write(before.id, json.encode(after))
 }

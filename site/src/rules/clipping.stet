@@ -35,6 +35,8 @@ pub fn added(typed: Details, others: [Clipping], token: Str) -> Clipping {
 
 // What she typed, with the spelling that its story already has.
 pub fn filed_under(typed: Details, others: [Clipping]) -> Details {
+  claim (result.text, result.date, result.time) == (typed.text, typed.date, typed.time)
+
   tidy = typed.tidied()
   same = others.filter(other => is_same_story(other.details.story, tidy.story))
   first = same.min_by(other => (other.serial, other.id[..])) else return tidy
@@ -55,6 +57,12 @@ pub fn stories(clippings: [Clipping]) -> List<Text> {
 
 // Her articles, by when they were filed and then by when they were added.
 pub fn edition(clippings: [Clipping]) -> List<Article> {
+  // Each article is one that's saved, under the id and the read mark that it was saved with.
+  claim result.size == clippings.size
+  claim every article in result {
+    any it in clippings { (it.id, it.text_id) == (article.id, article.text_id) }
+  }
+
   articles = clippings
     .sorted_by(it => (it.details.date[..], it.details.time[..], it.serial, it.id[..]))
     .map(it => as_article(it, clippings))

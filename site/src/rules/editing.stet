@@ -1,7 +1,9 @@
 // Changes one of her articles. Another tab may have changed it too since the form was opened.
 import json { Json }
+import ./article { Article }
 import ./clipping { Clipping, Refusal, filed_under }
 import ./details { Details, Field }
+import ./history { History }
 
 // What the form held when she opened it, and what it holds now.
 pub data Edit { opened: Details, typed: Details }
@@ -56,4 +58,20 @@ pub fn edited(saved: Clipping, change: Edit, others: [Clipping], token: Str) -> 
   if not details.is_valid() { fail Refusal.invalid }
   if details.text == saved.details.text { return Clipping { ..saved, details } }
   Clipping { ..saved, details, text_id: token }
+}
+
+// Whatever she has read or removed, a changed text is unread, so long as its token is a new one.
+pub proof fn changed_text_is_unread(
+  saved: Clipping,
+  change: Edit,
+  others: [Clipping],
+  token: Text,
+  history: History,
+  articles: [Article],
+) {
+  require not history.ids.has(token)
+  claim if edited(saved, change, others, token) returns after {
+    after.details.text == saved.details.text
+      or every article in history.articles(articles) { article.text_id != after.text_id }
+  }
 }

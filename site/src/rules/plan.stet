@@ -61,11 +61,9 @@ fn best_next(candidates: [Article], seen: [Article], seconds: Int) -> Entry? {
 pub fn shortest(listed: [Entry]) -> Entry? {
   claim (result is none) == listed.all(entry => worth(entry) <= 0)
   claim if result is some(found) {
-    listed.has(found)
-      and worth(found) > 0
-      and every entry in listed {
-        if worth(entry) > 0 { seconds_to_read(found) <= seconds_to_read(entry) }
-      }
+    listed.has(found) and worth(found) > 0 and every entry in listed {
+      if worth(entry) > 0 { seconds_to_read(found) <= seconds_to_read(entry) }
+    }
   }
 
   listed.filter(entry => worth(entry) > 0).min_by(entry => seconds_to_read(entry))

@@ -104,7 +104,7 @@ table reason(refusal: Refusal) -> Str? {
   :invalid => none  // Each field's own fault says it better.
   :full    => "You already have 50 articles, which is the limit. Remove one to make room."
   :unsaved => "This browser couldn’t save it. Its storage may be full, or turned off."
-  :gone => "This article is gone, since it was removed in another tab. Nothing was saved."
+  :gone    => "This article is gone, since it was removed in another tab. Nothing was saved."
   :changed => "Another tab has just changed this article, so nothing was saved. Try again."
 }
 

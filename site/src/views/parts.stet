@@ -40,7 +40,8 @@ pub view Forecast(entry: Entry, planned: Entry) {
   </p>
 }
 
-// A longer article's pieces wouldn't fit on a line, so they're run together in a bar of this length.
+// A longer article's pieces wouldn't fit on a line, so they're run together in a bar of this
+// length.
 const most_pieces = 16
 
 view Strip(entry: Entry) {

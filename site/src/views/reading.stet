@@ -65,7 +65,9 @@ view OwnTools(article: Article) {
     router.push("/")
   }
 
-  <a class="button ghost small" href="/articles/{article.id}/edit"><Icon name={icons.pencil}/>"Edit"</a>
+  <a class="button ghost small" href="/articles/{article.id}/edit">
+    <Icon name={icons.pencil}/>"Edit"
+  </a>
   <button class="ghost small" on.click={remove()}><Icon name={icons.trash_2}/>"Remove"</button>
 }
 
