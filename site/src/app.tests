@@ -1,7 +1,7 @@
 import test_tabs { BrowserTab, css, open_tab }
 import ./own_samples { open_with }
 import ./rules/details { Details }
-import ./rules/samples { mill_a }
+import ./rules/samples { mill_a, mill_b, mill_c }
 
 with test_tabs
 
@@ -83,6 +83,13 @@ test "no count on the page ever rises, all the way to the end of the day" {
 test "clicking and typing at random breaks nothing" {
   set_time_limit(120s)
   open_tab(each("/", "/reading-list", "/try")).run_random_steps(60)
+}
+
+test "nor does it among her own articles" {
+  set_time_limit(120s)
+  tab = open_with([mill_a, mill_b, mill_c])
+  tab.visit(each("/", "/add", "/articles/mine-0/edit"))
+  tab.run_random_steps(60)
 }
 
 // A sentence of twenty words, none of which is in any other.

@@ -1,3 +1,4 @@
+import random
 import test_tabs { BrowserTab, css, open_tab }
 import ./own_samples { add_each, headlines, open_with, remove_at }
 import ./rules/samples { fire, mill_a, mill_b, mill_c }
@@ -106,4 +107,68 @@ test "an open article stops dimming what another tab has removed" {
   expect tab.count(css("a.repeat, .note")) == 0 and tab.count(css("mark.fresh")) == 3
   remove_at(open_tab("/"), "/articles/mine-1")
   expect tab.texts(css("h1")) == ["That article is gone."]
+}
+
+const facts: List<Text> = ["Roofs fell.", "Smoke rose.", "Pumps came.", "Rain helped."]
+
+// A plain model of one of her articles, which owes nothing to the matcher or to how it's saved.
+data Modeled { address: Text, headline: Text, sentences: List<Text>, is_read: Bool = false }
+
+fn expect_as_modeled(tab: BrowserTab, model: [Modeled]) {
+  read = model.filter(it => it.is_read)
+  expect tab.texts(css(".read a")).sorted() == read.map(it => it.headline).sorted()
+  expect tab.count(css(".tower")) == model.size
+  for article in model {
+    tab.click(css(".tower[href='{article.address}']"))
+    expect tab.texts(css("h1, .copy")) == [article.headline, article.sentences.join(" ")]
+    dimmed = tab.texts(css("a.repeat"))
+    expect dimmed == article.sentences.filter(
+      it => not article.is_read and read.any(by => by.sentences.has(it))
+    )
+    for sentence in dimmed {
+      href = tab.attribute(css("a.repeat", text: sentence), "href")
+      expect read.any(
+        it => it.sentences.find(sentence).map(at => "{it.address}?sentence={at}") == href
+      )
+    }
+
+    tab.click("All articles")
+  }
+}
+
+test "two tabs that add, edit, mark and remove at random both show what a plain model does" {
+  set_time_limit(480s)
+  var dice = random.new(u64(each(0..3))), model = List<Modeled>()
+  tabs = [open_with([]), open_tab("/")]
+  for step in 0..20 {
+    tab = tabs[dice.below(2)]
+    first = dice.below(3)
+    sentences: List<Text> = facts[first..first + 2]
+    (headline, text) = ("Step {step}", sentences.join(" "))
+    kind = if model.size < 2 { 0 } else { dice.below(7) }
+    if kind == 0 {
+      add_each(tab, [Details { ..mill_a, headline, text }])
+      address = tab.attribute(css(".tower:last-child"), "href") else panic("it's a link")
+      model.push(Modeled { address, headline, sentences })
+    } else if kind == 1 {
+      remove_at(tab, model.remove(dice.below(model.size)).address)
+    } else if kind <= 3 {
+      edit article = model[dice.below(model.size)]
+      tab.visit("{article.address}/edit")
+      tab.type("Headline", headline)
+      tab.type("Text", text)
+      tab.click("Save")
+      if article.is_read and sentences != article.sentences { tab.click("Save as unread") }
+      is_read = article.is_read and sentences == article.sentences
+      article = Modeled { ..article, headline, sentences, is_read }
+    } else {
+      edit article = model[dice.below(model.size)]
+      tab.visit(article.address)
+      tab.click(if article.is_read { "Mark as unread" } else { "Mark as read" })
+      article.is_read = not article.is_read
+    }
+
+    tab.visit("/")
+    for each_tab in tabs { expect_as_modeled(each_tab, model) }
+  }
 }
