@@ -15,6 +15,9 @@ pub fn open_with(all: [Details]) -> BrowserTab {
 
 pub fn headlines(tab: BrowserTab) -> List<Text> { tab.texts(css(".entry h2")) }
 
+// The headline, the count and any labels of each article in the list.
+pub fn counts(tab: BrowserTab) -> List<Text> { tab.texts(css(".entry h2, .entry .count, .flag")) }
+
 pub fn chosen(tab: BrowserTab) -> List<Text> { tab.texts(css(".switcher [aria-current]")) }
 
 // A long text is pasted, since typing it a key at a time would be slow.

@@ -79,3 +79,9 @@ pub fn searched(first_room: Int, last_room: Int) -> Details {
   text = rooms.map(room => "Crews searched room {room} of the old mill.").join(" ")
   Details { ..mill_a, headline: "Rooms {first_room} to {last_room}", text }
 }
+
+// `filed` is a day in January 2027 and a time, such as "04 21:30".
+pub fn report(story: Str, outlet: Str, filed: Str, text: Str) -> Details {
+  (day, some(time)) = filed.cut(' ') else panic("it has a day and a time")
+  Details { story, outlet, headline: "{outlet} reports", date: "2027-01-{day}", time, text }
+}
