@@ -1,7 +1,9 @@
 import ./article { shown_time }
-import ./ranking
-import ./samples { clipped, mill_a, mill_b, mill_c }
-import ./updates
+import ./history { History }
+import ./plan
+import ./ranking { Entry }
+import ./samples { Count, Line, clipped, mill_a, mill_b, mill_c, report }
+import ./updates { Update }
 
 fn outlets(all: [Details]) -> List<Text> { edition(clipped(all)).map(it => it.outlet) }
 
@@ -38,4 +40,44 @@ test "her articles show their dates, and Port Averil's have none" {
   expect edition(clipped([mill_b])).map(it => shown_time(it.filed)) == ["5 January 2027, 06:10"]
   expect shown_time("0999-12-31 00:00") == "31 December 999, 00:00"
   expect shown_time("06:10") == "06:10" and shown_time("") == ""
+}
+
+type Story = fire | flood
+type Lines = List<Line> where 1 <= it.size <= 3
+data Draft { story: Story, lines: Lines, hour: Count, is_read: Bool }
+type Drafts = List<Draft> where it.size <= 8
+
+// All that the screens draw of the articles on the fire.
+data Drawn {
+  ranked: List<Entry>,
+  planned: List<Entry>,
+  notes: List<List<Update?>>,
+  changed_since: List<Update>,
+}
+
+fn drawn(own: [Clipping], history: History) -> Drawn {
+  articles = edition(own)
+  read = history.articles(articles)
+  ranked = ranking.rank(articles, read)
+  on_fire = articles.filter(it => it.topic == "fire")
+  Drawn {
+    ranked: (ranked.listed + ranked.hidden).filter(it => it.article.topic == "fire"),
+    planned: plan.propose(articles, read, 3600).filter(it => it.article.topic == "fire"),
+    notes: on_fire.map(it => updates.notes(it, articles, read)),
+    changed_since: updates.changed_since(on_fire, articles, read),
+  }
+}
+
+test "a story's articles are just as they'd be if there were no other story" (drafts: Drafts) {
+  own = clipped(drafts.map(draft => {
+    text = draft.lines.map(line => line.text()).join(" ")
+    report(draft.story.name, "Wire", "05 0{draft.hour}:00", text)
+  }))
+
+  var history = History {}
+  for i, draft in drafts {
+    if draft.is_read { history.mark_read(own[i].text_id) }
+  }
+
+  expect drawn(own, history) == drawn(own.filter(it => it.details.story == "fire"), history)
 }

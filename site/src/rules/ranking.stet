@@ -52,12 +52,29 @@ pub spec fn is_accurate(entry: Entry, read: [Article]) -> Bool {
 pub fn assess(article: Article, read: [Article]) -> Entry {
   claim result.article == article and is_accurate(result, read)
 
+  // Each link, from a dimmed sentence or a note, leads to what she has read on this story.
+  claim every verdict in result.verdicts {
+    if verdict is :repeat(source) | :revised(source, _) {
+      any known in read { known.id == source.article and known.topic == article.topic }
+    }
+  }
+
   Entry {
     article,
     verdicts: article.body.sentences.map(
       sentence => novelty.judge(sentence, article.first_reported(sentence), read)
     ),
   }
+}
+
+// What she reads on one story changes nothing in another story's articles. Every count, label,
+// score and reading time is worked out from an Entry alone.
+pub proof fn other_stories_change_no_verdict(article: Article, before: [Article], after: [Article]) {
+  require identical(
+    before.filter(it => it.topic == article.topic),
+    after.filter(it => it.topic == article.topic),
+  )
+  claim assess(article, before) == assess(article, after)
 }
 
 pub fn is_read(article: Article, read: [Article]) -> Bool {

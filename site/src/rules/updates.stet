@@ -44,6 +44,20 @@ pub fn notes(article: Article, edition: [Article], read: [Article]) -> List<Upda
   })
 }
 
+// What she reads on one story neither adds a note to another story's articles nor takes one away.
+pub proof fn other_stories_change_no_note(
+  article: Article,
+  edition: [Article],
+  before: [Article],
+  after: [Article],
+) {
+  require identical(
+    before.filter(it => it.topic == article.topic),
+    after.filter(it => it.topic == article.topic),
+  )
+  claim identical(notes(article, edition, before), notes(article, edition, after))
+}
+
 // What has changed since the articles that she finished, in the order of the edition.
 pub fn changed_since(finished: [Article], edition: [Article], read: [Article]) -> List<Update> {
   // No latest version that she hasn't read is left out, even if its sentence was dimmed.
