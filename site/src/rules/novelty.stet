@@ -1,4 +1,4 @@
-// Judges each sentence of an article against the articles that have been read.
+// Judges each sentence of an article against the articles that have been read on its story.
 import ./article { Article }
 import ./change { Change }
 import ./sentence { Sentence }
@@ -16,53 +16,75 @@ pub fn Verdict.is_correction(self) -> Bool { self is :revised(_, how) and how.is
 
 pub fn Verdict.is_superseded(self) -> Bool { self is :revised(_, how) and how.is_superseded() }
 
-pub spec fn is_seen(sentence: Sentence, read: [Article]) -> Bool {
+// Whether she has read the sentence on the story `topic`.
+pub spec fn is_seen(sentence: Sentence, topic: Str, read: [Article]) -> Bool {
   any article in read {
-    any other in article.body.sentences { sentence.repeats(other) }
+    article.topic == topic and is_repeated_from(sentence, article)
   }
+}
+
+spec fn is_repeated_from(sentence: Sentence, article: Article) -> Bool {
+  any other in article.body.sentences { sentence.repeats(other) }
 }
 
 pub spec fn new_count(article: Article, read: [Article]) -> Int {
-  article.body.sentences.count(sentence => not is_seen(sentence, read))
+  article.body.sentences.count(sentence => not is_seen(sentence, article.topic, read))
 }
 
-// Whether `source` leads to a sentence that she has read, and that this one repeats.
-pub spec fn is_original(source: Source, sentence: Sentence, read: [Article]) -> Bool {
+// Whether `source` leads to a sentence that she has read on `topic`, and that this one repeats.
+pub spec fn is_original(source: Source, sentence: Sentence, topic: Str, read: [Article]) -> Bool {
   any article in read {
-    article.id == source.article
-      and 0 <= source.position < article.body.sentences.size
-      and sentence.repeats(article.body.sentences[source.position])
+    article.topic == topic and is_original_in(source, sentence, article)
   }
 }
 
-spec fn is_among(source: Source, read: [Article]) -> Bool {
-  any article in read {
-    article.id == source.article and 0 <= source.position < article.body.sentences.size
-  }
+spec fn is_original_in(source: Source, sentence: Sentence, article: Article) -> Bool {
+  is_in(source, article) and sentence.repeats(article.body.sentences[source.position])
 }
 
-// `reported` is the time when the sentence was first reported.
-pub fn judge(sentence: Sentence, reported: Str, read: [Article]) -> Verdict {
-  claim result.is_new() == not is_seen(sentence, read)
-  claim if result is :repeat(source) { is_original(source, sentence, read) }
-  claim if result is :revised(source, _) { is_among(source, read) }
+spec fn is_in(source: Source, article: Article) -> Bool {
+  article.id == source.article and 0 <= source.position < article.body.sentences.size
+}
 
-  if first_sighting(sentence, read) is some(source) { return :repeat(source) }
-  (source, how) = closest(sentence, reported, read) else return :fresh
+// `topic` is the sentence's story, and `reported` is the time when it was first reported.
+pub fn judge(sentence: Sentence, topic: Str, reported: Str, read: [Article]) -> Verdict {
+  claim result.is_new() == not is_seen(sentence, topic, read)
+  claim if result is :repeat(source) { is_original(source, sentence, topic, read) }
+  claim if result is :revised(source, _) {
+    any article in read { article.topic == topic and is_in(source, article) }
+  }
+
+  known = on_story(topic, read)
+  if first_sighting(sentence, known) is some(source) { return :repeat(source) }
+  (source, how) = closest(sentence, reported, known) else return :fresh
   :revised(source, how)
 }
 
-pub fn has_seen(sentence: Sentence, read: [Article]) -> Bool {
-  claim result == is_seen(sentence, read)
+pub fn has_seen(sentence: Sentence, topic: Str, read: [Article]) -> Bool {
+  claim result == is_seen(sentence, topic, read)
 
-  first_sighting(sentence, read) is not none
+  first_sighting(sentence, on_story(topic, read)) is not none
 }
 
-fn first_sighting(sentence: Sentence, read: [Article]) -> Source? {
-  claim (result is none) == not is_seen(sentence, read)
-  claim if result is some(source) { is_original(source, sentence, read) }
+// This borrows the articles, where `filter` would copy them for every sentence.
+fn on_story(topic: Str, read: [Article]) -> List<read Article> {
+  claim identical(result, read.filter(it => it.topic == topic))
 
+  var found = List<read Article>()
   for article in read {
+    if article.topic == topic { found.push(article) }
+  }
+
+  found
+}
+
+fn first_sighting(sentence: Sentence, known: [read Article]) -> Source? {
+  claim (result is none) == every article in known { not is_repeated_from(sentence, article) }
+  claim if result is some(source) {
+    any article in known { is_original_in(source, sentence, article) }
+  }
+
+  for article in known {
     if article.body.sentences.find_where(other => sentence.repeats(other)) is some(position) {
       return Source { article: article.id, position }
     }
@@ -73,12 +95,14 @@ fn first_sighting(sentence: Sentence, read: [Article]) -> Source? {
 
 // Of equally close sentences this takes the last to be reported, so that a figure is compared with
 // the most recent one that she knows.
-fn closest(sentence: Sentence, reported: Str, read: [Article]) -> (Source, Change)? {
-  claim if result is some((source, _)) { is_among(source, read) }
+fn closest(sentence: Sentence, reported: Str, known: [read Article]) -> (Source, Change)? {
+  claim if result is some((source, _)) {
+    any article in known { is_in(source, article) }
+  }
 
   var best: (Source, Change)? = none
   var best_resemblance = change.least_resemblance, best_reported = ""
-  for article in read {
+  for article in known {
     for position, other in article.body.sentences {
       resemblance = change.resemblance(sentence, other)
       if resemblance < best_resemblance { continue }

@@ -1,7 +1,7 @@
 import ./samples { Line, generated, sample }
 
 fn verdict(text: Str, read: [Article], filed: Str = "18:00") -> Verdict {
-  judge(Sentence(text), filed, read)
+  judge(Sentence(text), "Bridge", filed, read)
 }
 
 fn wire() -> Article {

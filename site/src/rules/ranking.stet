@@ -45,7 +45,9 @@ pub spec fn is_accurate(entry: Entry, read: [Article]) -> Bool {
   entry.verdicts.size == sentences.size
     and entry.new_count() == novelty.new_count(entry.article, read)
     and every i, verdict in entry.verdicts {
-      if verdict is :repeat(source) { novelty.is_original(source, sentences[i], read) }
+      if verdict is :repeat(source) {
+        novelty.is_original(source, sentences[i], entry.article.topic, read)
+      }
     }
 }
 
@@ -62,14 +64,18 @@ pub fn assess(article: Article, read: [Article]) -> Entry {
   Entry {
     article,
     verdicts: article.body.sentences.map(
-      sentence => novelty.judge(sentence, article.first_reported(sentence), read)
+      sentence => novelty.judge(sentence, article.topic, article.first_reported(sentence), read)
     ),
   }
 }
 
 // What she reads on one story changes nothing in another story's articles. Every count, label,
 // score and reading time is worked out from an Entry alone.
-pub proof fn other_stories_change_no_verdict(article: Article, before: [Article], after: [Article]) {
+pub proof fn other_stories_change_no_verdict(
+  article: Article,
+  before: [Article],
+  after: [Article],
+) {
   require identical(
     before.filter(it => it.topic == article.topic),
     after.filter(it => it.topic == article.topic),
@@ -81,10 +87,10 @@ pub fn is_read(article: Article, read: [Article]) -> Bool {
   read.any(known => known.id == article.id)
 }
 
-// Whether she has read a sentence with just the same figures and negations.
-spec fn has_known_facts(sentence: Sentence, read: [Article]) -> Bool {
+// Whether she has read a sentence on `topic` with just the same figures and negations.
+spec fn has_known_facts(sentence: Sentence, topic: Str, read: [Article]) -> Bool {
   any article in read {
-    any other in article.body.sentences {
+    article.topic == topic and any other in article.body.sentences {
       other.figures == sentence.figures and other.negations == sentence.negations
     }
   }
@@ -109,7 +115,9 @@ pub fn rank(articles: [Article], read: [Article]) -> Ranking {
 
   // No article is hidden over a figure or a negation that she hasn't read.
   claim every entry in result.hidden {
-    every sentence in entry.article.body.sentences { has_known_facts(sentence, read) }
+    every sentence in entry.article.body.sentences {
+      has_known_facts(sentence, entry.article.topic, read)
+    }
   }
 
   claim every i in 1..result.listed.size {

@@ -23,9 +23,9 @@ pub fn notes(article: Article, edition: [Article], read: [Article]) -> List<Upda
   // She's never shown an overtaken sentence as new without its latest version, unless she has read
   // that.
   claim every i, sentence in article.body.sentences {
-    if is_overtaken(sentence, article, edition) and not is_seen(sentence, read) {
+    if is_overtaken(sentence, article, edition) and not is_seen(sentence, article.topic, read) {
       latest_version(sentence, article, edition) is some(update)
-        and (identical(result[i], some(update)) or is_seen(update.latest, read))
+        and (identical(result[i], some(update)) or is_seen(update.latest, article.topic, read))
     }
   }
 
@@ -33,14 +33,14 @@ pub fn notes(article: Article, edition: [Article], read: [Article]) -> List<Upda
   claim every i, sentence in article.body.sentences {
     if result[i] is some(update) {
       identical(latest_version(sentence, article, edition), some(update))
-        and not is_seen(sentence, read)
-        and not is_seen(update.latest, read)
+        and not is_seen(sentence, article.topic, read)
+        and not is_seen(update.latest, article.topic, read)
     }
   }
 
   article.body.sentences.map(sentence => {
     update = try unread_update(sentence, article, edition, read)
-    if has_seen(sentence, read) { none } else { update }
+    if has_seen(sentence, article.topic, read) { none } else { update }
   })
 }
 
@@ -55,7 +55,13 @@ pub proof fn other_stories_change_no_note(
     before.filter(it => it.topic == article.topic),
     after.filter(it => it.topic == article.topic),
   )
-  claim identical(notes(article, edition, before), notes(article, edition, after))
+  claim if notes(article, edition, before) returns first {
+    if notes(article, edition, after) returns second { identical(first, second) }
+  }
+
+  prove every sentence: Sentence {
+    is_seen(sentence, article.topic, before) == is_seen(sentence, article.topic, after)
+  }
 }
 
 // What has changed since the articles that she finished, in the order of the edition.
@@ -64,17 +70,17 @@ pub fn changed_since(finished: [Article], edition: [Article], read: [Article]) -
   claim every article in finished {
     every sentence in article.body.sentences {
       if latest_version(sentence, article, edition) is some(update) {
-        is_seen(update.latest, read) or result.any(it => it.has_same_place(update))
+        is_seen(update.latest, article.topic, read) or result.any(it => it.has_same_place(update))
       }
     }
   }
 
   // Nothing else is given, and nothing twice.
-  claim every update in result { not is_seen(update.latest, read) }
   claim every update in result {
     any article in finished {
       any sentence in article.body.sentences {
         identical(latest_version(sentence, article, edition), some(update))
+          and not is_seen(update.latest, article.topic, read)
       }
     }
   }
@@ -106,7 +112,7 @@ fn unread_update(
   read: [Article],
 ) -> Update? {
   update = try latest_version(sentence, article, edition)
-  if has_seen(update.latest, read) { none } else { update }
+  if has_seen(update.latest, article.topic, read) { none } else { update }
 }
 
 // A sentence, with its story and the time when it was first reported.
