@@ -1,0 +1,97 @@
+// An old figure that's reprinted in slightly different words isn't the latest.
+import test_tabs { BrowserTab, css }
+import ./own_samples { counts, open_with, remove_at }
+import ./rules/details { Details }
+import ./rules/samples { report }
+import ./views/audit { update_notes }
+
+with test_tabs
+
+const derailed = "A train derailed outside Holbeck on Monday, injuring 34 people."
+
+const wire = report("Crash", "Wire", "04 21:30", derailed)
+const herald = report("Crash", "Herald", "05 07:00", derailed.replace("34", "52"))
+const post = report("Crash", "Post", "05 08:00", derailed.replace("outside", "near"))
+
+const to_52 = "Later changed | {herald.text} | Herald, 5 January 2027, 07:00"
+
+// The notes on later reports in each of these outlets' articles.
+fn later_notes(tab: BrowserTab, outlets: [Str]) -> List<Text> {
+  outlets.map(outlet => {
+    tab.click("{outlet} reports")
+    notes = update_notes(tab).join("; ")
+    tab.click("All articles")
+    notes
+  })
+}
+
+fn expect_52_to_be_the_latest(tab: BrowserTab) {
+  expect later_notes(tab, ["Wire", "Herald", "Post"]) == [to_52, "", to_52]
+  tab.click("Mark read: Herald reports")
+  expect counts(tab) == [
+    "Wire reports", "1 new of 1 sentence", "1 earlier version",
+    "Post reports", "1 new of 1 sentence", "1 earlier version",
+  ]
+  tab.click("Reading list")
+  expect tab.is_visible("What’s left is mostly earlier versions of what you’ve read.")
+}
+
+test "an old figure with a word changed, a dateline or a source is an earlier version" {
+  text = each(
+    copy post.text,
+    "HOLBECK, Jan 5 (Wire) - {derailed}",
+    derailed.replace(".", ", police said."),
+  )
+  expect_52_to_be_the_latest(open_with([wire, herald, Details { ..post, text }]))
+}
+
+test "the order of adding makes no difference" {
+  var all: List<Details> = [wire, herald, post]
+  all.swap(0, each(0..3))
+  all.swap(1, each(1..3))
+  expect_52_to_be_the_latest(open_with(all))
+}
+
+test "the reprint is still new, and is the latest once nothing shows that its figure came first" {
+  tab = open_with([wire, herald, post])
+  tab.click("Mark read: Wire reports")
+  expect counts(tab) == [
+    "Herald reports", "1 new of 1 sentence", "1 changed figure",
+    "Post reports", "1 new of 1 sentence",
+  ]
+  tab.click("Post reports")
+  expect tab.texts(css(".note b")) == ["Different wording"] and update_notes(tab) == [to_52]
+  remove_at(tab, "/articles/mine-0")
+  expect later_notes(tab, ["Herald", "Post"])
+    == ["Later changed | {post.text} | Post, 5 January 2027, 08:00", ""]
+}
+
+test "a third figure in the reprint's words is the latest" {
+  gazette = report("Crash", "Gazette", "05 10:00", post.text.replace("34", "60"))
+  to_60 = "Later changed | {gazette.text} | Gazette, 5 January 2027, 10:00"
+  expect later_notes(open_with([wire, herald, post, gazette]), [
+    "Wire", "Herald", "Post", "Gazette",
+  ]) == [to_60, to_60, to_60, ""]
+}
+
+// The notes in the second and third of three reports that were filed an hour apart.
+fn notes_after(first: Str, second: Str, third: Str) -> List<Text> {
+  tab = open_with([
+    report("Bridge", "Wire", "05 07:00", first),
+    report("Bridge", "Herald", "05 08:00", second),
+    report("Bridge", "Post", "05 09:00", third),
+  ])
+  later_notes(tab, ["Herald", "Post"])
+}
+
+test "a road that shuts can open again" {
+  expect notes_after("The road is open.", "The road is not open.", "The road is open again.")
+    == ["Later reversed | The road is open again. | Post, 5 January 2027, 09:00", ""]
+}
+
+test "a report that had no figure makes none an old one" {
+  vague = "Engineers found cracks in the deck."
+  latest = vague.replace("cracks", "23 cracks")
+  expect notes_after(vague, vague.replace("cracks", "14 cracks"), latest)
+    == ["Later changed | {latest} | Post, 5 January 2027, 09:00", ""]
+}
