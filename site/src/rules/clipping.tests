@@ -81,3 +81,42 @@ test "a story's articles are just as they'd be if there were no other story" (dr
 
   expect drawn(own, history) == drawn(own.filter(it => it.details.story == "fire"), history)
 }
+
+// Any two of these are close enough for a "Different wording" note.
+table Wording | template: Str {
+  plain       | "A train derailed outside Holbeck on Monday, injuring # people."
+  reworded    | "A train derailed near Holbeck on Monday, injuring # people."
+  datelined   | "HOLBECK, Jan 5 (Wire) - A train derailed outside Holbeck on Monday, injuring # people."
+  sourced     | "A train derailed outside Holbeck on Monday, injuring # people, police said."
+  cut         | "A train derailed outside Holbeck, injuring #."
+}
+
+data Toll { injured: Count, wording: Wording, added: u8 }
+type Tolls = List<Toll> where it.size <= 9
+
+// The tolls are filed in order, an hour apart, and added in any order.
+test "figures are older or newer by when they first appeared, however they're worded" (
+  tolls: Tolls,
+) {
+  reports = List.filled_by(tolls.size, i => {
+    text = tolls[i].wording.template.replace("#", "{tolls[i].injured}0")
+    (tolls[i].added, report("Crash", "Wire", "05 0{i}:00", text))
+  })
+
+  articles = edition(clipped(reports.sorted_by(it => it.0).map(it => it.1)))
+  appeared = tolls.map(toll => tolls.find_where(it => it.injured == toll.injured) else 0)
+  newest = tolls[appeared.max() else return].injured
+
+  for i, article in articles {
+    note = updates.notes(article, articles, [])[0]
+    expect (note is none) == (tolls[i].injured == newest)
+    if note is some(update) { expect update.latest.text.contains("injuring {newest}0") }
+    for known in 0..articles.size {
+      entry = ranking.assess(article, articles[known..=known])
+      expect (entry.superseded_count() == 1) == (appeared[i] < appeared[known])
+      expect (entry.correction_count() == 1) == (appeared[i] > appeared[known])
+      expect (entry.new_count() == 0)
+        == ((tolls[i].injured, tolls[i].wording) == (tolls[known].injured, tolls[known].wording))
+    }
+  }
+}
