@@ -11,6 +11,7 @@
 // The labels go no further than this file. The page gets plain text, and has to match it by
 // wording.
 import ../rules/article { Article, Body }
+import ../rules/dating
 
 pub type Mistake = bad_heading(Text) | unknown_label(Text)
 
@@ -20,7 +21,7 @@ pub fn articles(file: Str) -> List<Article> {
   shared = shared_copy(file)
   var found = List<Article>()
   for section in sections[1..] { found.push(read_article(section, topic, shared)) }
-  found.map(article => article.traced_to(found))
+  dating.traced(found)
 }
 
 // The sentences above the first article, by their labels.

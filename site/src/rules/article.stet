@@ -11,7 +11,7 @@ pub data Article {
   filed: Text,  // Such as "06:05", or "2027-01-05 06:05" for her own, so that it sorts as text.
   headline: Text,
   body: Body,
-  // For each sentence that another article had first, the time when that was filed.
+  // For each sentence that another article had first, the time that dating.stet gives it.
   borrowed: Map<Text, Text> = Map(),
 }
 
@@ -26,19 +26,6 @@ pub fn shown_time(filed: Str) -> Text {
 // so this is what says which of two versions is the newer.
 pub fn Article.first_reported(self, sentence: Sentence) -> Str {
   @borrowed.get(sentence.text) else @filed
-}
-
-// Notes which of an article's sentences were in others on the same story before it was filed.
-pub fn Article.traced_to(self, story: [Article]) -> Article {
-  earlier = story.filter(other => other.filed < @filed).sorted_by(other => other.filed[..])
-  var borrowed = Map<Text, Text>()
-  for sentence in @body.sentences {
-    if earlier.first_where(other => other.reports(sentence)) is some(first) {
-      borrowed[sentence.text] = first.filed
-    }
-  }
-
-  Article { ..self, borrowed }
 }
 
 pub fn Article.reports(self, sentence: Sentence) -> Bool { @position_of(sentence) is not none }

@@ -1,5 +1,6 @@
 // How a sentence differs from a similar one. This only labels sentences that are being shown, and
 // has no say in what's hidden.
+import ./number { are_same }
 import ./sentence { Sentence }
 
 pub type Change = figure | negation | wording | earlier_figure | earlier_negation
@@ -37,26 +38,17 @@ pub fn between(seen: Sentence, sentence: Sentence, is_earlier: Bool = false) -> 
   if is_earlier { :earlier_figure } else { :figure }
 }
 
-// A figure that's only added or cut is a detail, and not a correction.
-fn has_changed_figure(seen: Sentence, sentence: Sentence) -> Bool {
-  (before, after) = (numbers(seen), numbers(sentence))
-  if before.size == after.size { return before != after }
-  before.any(number => not after.has(number)) and after.any(number => not before.has(number))
+// Whether two sentences are about the same thing, and differ in just the way that `how` says.
+pub fn is_close(a: Sentence, b: Sentence, how: Change) -> Bool {
+  between(a, b) == how and resemblance(a, b) >= least_resemblance
 }
 
-// Figures that stand side by side make one number, as in "two hundred".
-fn numbers(sentence: Sentence) -> List<Text> {
-  var found = List<Text>(), open = ""
-  for term in sentence.terms {
-    if term.kind == :figure {
-      open.add(" {term.text}")
-    } else if not open.is_empty() {
-      found.push(replace(edit open, ""))
-    }
-  }
-
-  if not open.is_empty() { found.push(open) }
-  found
+// A figure that's only added or cut is a detail, and not a correction.
+fn has_changed_figure(seen: Sentence, sentence: Sentence) -> Bool {
+  (before, after) = (seen.numbers, sentence.numbers)
+  if before.size == after.size { return not are_same(before, after) }
+  before.any(number => not number.is_among(after))
+    and after.any(number => not number.is_among(before))
 }
 
 pub data Piece { text: Text, differs: Bool }

@@ -1,6 +1,7 @@
 // An article of her own as it's saved, and how those become an edition.
 import json { Json }
 import ./article { Article, Body }
+import ./dating
 import ./details { Details, is_same_story }
 
 pub const most_articles = 50
@@ -66,7 +67,7 @@ pub fn edition(clippings: [Clipping]) -> List<Article> {
   articles = clippings
     .sorted_by(it => (it.details.date[..], it.details.time[..], it.serial, it.id[..]))
     .map(it => as_article(it, clippings))
-  articles.map(it => it.traced_to(articles.filter(other => other.topic == it.topic)))
+  dating.traced(articles)
 }
 
 fn as_article(clipping: Clipping, all: [Clipping]) -> Article {

@@ -1,5 +1,6 @@
 // A sentence, and the rule for when one repeats another.
 import ./clauses
+import ./number { Number, numbers_in }
 import ./sketch { Sketch }
 import ./terms { Kind, Term, Word, words_of }
 
@@ -9,6 +10,7 @@ pub type Sentence {
   pub readonly terms: List<Term>,
   // The rest is worked out once, since each sentence is compared with hundreds of others.
   pub readonly figures: List<Term>,
+  pub readonly numbers: List<Number>,
   pub readonly negations: List<Term>,
   pub readonly plain_words: Set<Text>,
   pub readonly sketch: Sketch,  // Of the plain words.
@@ -33,6 +35,7 @@ pub fn Sentence.new(text: Str) -> Sentence {
     words,
     terms: all_terms,
     figures: of_kind(all_terms, :figure),
+    numbers: numbers_in(all_terms),
     negations: of_kind(all_terms, :negation),
     plain_words,
     sketch: Sketch(plain_words),

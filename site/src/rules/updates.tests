@@ -1,8 +1,5 @@
+import ./dating { traced }
 import ./samples { Line, sample }
-
-fn traced(articles: [Article]) -> List<Article> {
-  articles.map(it => it.traced_to(articles.filter(other => other.topic == it.topic)))
-}
 
 fn described(update: Update) -> Text {
   how = if update.is_reversal() { "reversed" } else { "changed" }
@@ -67,6 +64,25 @@ test "of two versions that were reported together, the closer is taken" {
 type Draft = List<Line> where it.size <= 4
 type Drafts = List<Draft> where it.size <= 6
 
+// The position of the draft that each line is dated with. That's the first to have it, unless it
+// goes back to the count of an older line, which another has changed without reversing it.
+fn dates_of(drafts: [Draft]) -> Map<Line, Int> {
+  var dates = Map<Line, Int>()
+  for at, lines in drafts {
+    known = dates.keys().map(line => (line, dates[line]))
+    for line in lines.filter(it => not dates.has(it)) {
+      alike = known.filter(((other, _)) => other.is_negated == line.is_negated)
+      changed = alike.filter(((other, date)) => {
+        other.count == line.count and alike.any(it => it.0.count != line.count and it.1 > date)
+      })
+
+      dates[line] = changed.map(it => it.1).min() else at
+    }
+  }
+
+  dates
+}
+
 // Any two lines are close enough to match. The articles are filed in the order of their ids.
 test "the latest version is the last new line to differ in its figure or its negation" (
   drafts: Drafts,
@@ -75,18 +91,16 @@ test "the latest version is the last new line to differ in its figure or its neg
     sample("{i}", drafts[i].map(line => line.text()).join(" "), filed: i.zero_pad(6))
   }))
 
+  dates = dates_of(drafts)
   for i, draft in drafts {
     for position, line in draft {
-      var expected: Text? = none, known = List<Line>()
-      for at, lines in drafts {
-        news = lines.filter(it => not known.has(it))
-        differs = news.any(it => (it.count, it.is_negated) != (line.count, line.is_negated))
-        if known.has(line) and differs { expected = "{at}" }
-        known.extend(news)
-      }
-
-      update = latest_version(edition[i].body.sentences[position], edition[i], edition.reversed())
-      expect update.map(it => it.article) == expected
+      sentence = edition[i].body.sentences[position]
+      expect edition[i].first_reported(sentence) == dates[line].zero_pad(6)
+      differing =
+        dates.keys().filter(it => (it.count, it.is_negated) != (line.count, line.is_negated))
+      expected = differing.map(it => dates[it]).filter(date => date > dates[line]).max()
+      update = latest_version(sentence, edition[i], edition.reversed())
+      expect update.map(it => it.article) == expected.map(at => "{at}")
     }
   }
 }
