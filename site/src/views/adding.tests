@@ -157,3 +157,9 @@ test "a tab that has missed another's articles still keeps them, and counts them
   tab.click("Add it")
   expect refusals(tab)[0].starts_with("You already have 50 articles")
 }
+
+test "the Story box is as wide as Outlet" {
+  tab = open_tab("/add")
+  tab.resize(each(390, 1280), 800)
+  expect tab.bounding_box("Story").width == tab.bounding_box("Outlet").width
+}
