@@ -15,6 +15,12 @@ form {
   margin-bottom: 0.375rem;
 }
 
+/* The combobox draws this input, and it's outside its label, so the look doesn't widen it. */
+.field :global(input) {
+  width: 100%;
+}
+
+.field :global(input),
 input,
 textarea {
   background-color: var(--sheet);
