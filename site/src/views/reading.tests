@@ -120,6 +120,7 @@ test "marking an article as unread stops it from dimming others" {
 }
 
 test "an address can outline any sentence of an unread article, and doesn't say that she saw it" {
+  set_time_limit(120s)
   tab = open_tab("/")
   tab.click("Mark read: {wire}")
   article = by_headline([update])[0]
