@@ -69,7 +69,7 @@ fn ends_sentence(word: Str, next: Str) -> Bool {
   not is_abbreviation(stem) and not has_digit(next)
 }
 
-fn starts_small(word: Str) -> Bool { without_opening(word).get(0) is some('a'..='z') }
+pub fn starts_small(word: Str) -> Bool { without_opening(word).get(0) is some('a'..='z') }
 
 fn without_opening(word: Str) -> Str {
   word.trim_prefix("“").trim_prefix("‘").trim_start_chars(opening)
@@ -79,12 +79,12 @@ fn without_closing(word: Str) -> Str {
   word.trim_suffix("”").trim_suffix("’").trim_end_chars(closing)
 }
 
-fn ends_in_stop(text: Str) -> Bool {
+pub fn ends_in_stop(text: Str) -> Bool {
   bare = without_closing(text)
   bare.ends_with(".") or bare.ends_with("!")
 }
 
-fn has_fact(text: Str) -> Bool {
+pub fn has_fact(text: Str) -> Bool {
   words_of(text).any(word => word.terms.any(term => term.is_fact()))
 }
 
