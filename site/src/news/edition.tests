@@ -158,3 +158,7 @@ test "the sketches rule out no pair of the day's sentences that a look at their 
     }
   }
 }
+
+test "nothing in the day's news is taken for small print" {
+  expect load().all(article => article.body.small_print.is_empty())
+}

@@ -14,7 +14,8 @@ pub fn Search.matches(self, article: Article) -> Bool {
   if @topic is some(topic) and topic != article.topic { return false }
   if @words.is_blank() { return true }
   body = article.body.sentences.map(sentence => sentence.text).join(" ")
-  text = searchable("{article.topic} {article.outlet} {article.headline} {body}")
+  small_print = article.body.small_print.map(it => it.text).join(" ")
+  text = searchable("{article.topic} {article.outlet} {article.headline} {body} {small_print}")
   searchable(@words).words().list().all(word => text.contains(" {word}"))
 }
 

@@ -30,3 +30,8 @@ test "a figure keeps its point, and a comma or a dash parts two words" {
   found = ["4.2", "low,metres", "too", "42", "2.4"].map(words => Search { words }.matches(article))
   expect found == [true, true, true, false, false]
 }
+
+test "a search finds the words of small print" {
+  text = "By Joe Bell\n\nLEEDS (Wire) - It shut.\n\nAdvertisement\n\n(Editing by Tom Ward)"
+  expect Search { words: "joe leeds wire shut advert ward" }.matches(sample("Gazette", text))
+}

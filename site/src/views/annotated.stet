@@ -1,15 +1,15 @@
 // An article's text, with what's new highlighted and what's repeated dimmed.
 import icons { Icon }
 import widgets/tooltips
-import ../rules/article { Article, shown_time }
+import ../rules/article { Article, Run, shown_time }
 import ../rules/change { Change }
 import ../rules/novelty { Source }
 import ../rules/ranking { Entry }
 import ../rules/sentence { Sentence }
 import ../rules/updates { Update }
 import ./parts { tone }
+import ./placed { EndPrint, Placed }
 import ./reading
-import ./spotlight { Spotlight }
 
 // `read` has to be the articles that `entry` was judged against, and `edition` is where to look for
 // later reports.
@@ -28,16 +28,18 @@ pub view Annotated(
       <div class="paragraph">
         <p class="copy">
           for i in paragraph.start..paragraph.end {
-            <Spotlight is_on={spotlight == i}>
-              <Judged
-                entry={entry}
-                position={i}
-                is_overtaken={@later[i] is not none}
-                read={read}
-                link={link}
-              />
-            </Spotlight>
-            " "
+            <Placed body={body} position={i} spotlight={spotlight}>
+              view words(run) {
+                <Judged
+                  entry={entry}
+                  position={i}
+                  run={run}
+                  is_overtaken={@later[i] is not none}
+                  read={read}
+                  link={link}
+                />
+              }
+            </Placed>
           }
         </p>
         <div class="notes">
@@ -56,12 +58,14 @@ pub view Annotated(
         </div>
       </div>
     }
+    <EndPrint body={body}/>
   </div>
 }
 
 view Judged(
   entry: Entry,
   position: Int,
+  run: Run,
   is_overtaken: Bool,
   read: [Article],
   link: fn(Source) -> Href,
@@ -70,12 +74,12 @@ view Judged(
   verdict = entry.verdicts[position]
 
   match verdict {
-    :fresh => <mark class="fresh" class.overtaken={is_overtaken}>{sentence.text}</mark>
+    :fresh => <mark class="fresh" class.overtaken={is_overtaken}>{run.text(sentence)}</mark>
     :revised(source, _) => <mark class={tone(verdict)} class.overtaken={is_overtaken}>
-      <Compared sentence={sentence} other={look_up(source, read).sentence}/>
+      <Compared sentence={sentence} other={look_up(source, read).sentence} run={run}/>
     </mark>
     :repeat(source) => <Repeat
-      text={sentence.text}
+      text={run.text(sentence)}
       original={look_up(source, read)}
       href={link(source)}
     />
@@ -139,9 +143,11 @@ pub view UpdateNote(update: Update) {
   </div>
 }
 
-// A sentence, with the words that aren't in the other one in bold.
-view Compared(sentence: Sentence, other: Sentence) {
-  for i, piece in change.pieces(sentence, other) key i {
+// A sentence or a run of it, with the words that aren't in the other one in bold.
+view Compared(sentence: Sentence, other: Sentence, run: Run? = none) {
+  shown = run else Run { start: 0, end: sentence.words.size }
+
+  for i, piece in change.pieces(sentence, other)[shown.start..shown.end] key i {
     if i > 0 { " " }
     if piece.differs { <strong>{piece.text}</strong> } else { {piece.text} }
   }

@@ -1,14 +1,16 @@
 // Text that has been read. Nothing in it is dimmed, so a link always lands on a legible sentence.
 import ../rules/article { Body }
-import ./spotlight { Spotlight }
+import ./placed { EndPrint, Placed }
 
 pub view PlainText(body: Body, spotlight: Int?) {
   for paragraph in body.paragraphs {
     <p class="copy">
       for i in paragraph.start..paragraph.end {
-        <Spotlight is_on={spotlight == i}>{body.sentences[i].text}</Spotlight>
-        " "
+        <Placed body={body} position={i} spotlight={spotlight}>
+          view words(run) { {run.text(body.sentences[i])} }
+        </Placed>
       }
     </p>
   }
+  <EndPrint body={body}/>
 }

@@ -108,7 +108,7 @@ view Comparison(spotlight: Int?) {
       <Tally entry={@next}/>
       <Legend/>
     </header>
-    if @next.verdicts.is_empty() { <p class="muted">"Write something in the second box."</p> }
+    if @texts.next.is_blank() { <p class="muted">"Write something in the second box."</p> }
     <Annotated entry={@next} read={[@seen]} edition={[]} link={address}/>
     if spotlight is not none {
       <h2>"Where you saw it"</h2>
