@@ -82,9 +82,9 @@ fn placed(pieces: [Piece], sentences: [Sentence]) -> List<SmallPrint> {
   for piece in pieces {
     if piece.kind != :news {
       found.push(SmallPrint { kind: piece.kind, text: unicode.trim(piece.text), position, word })
-      continue
     }
 
+    if not piece.has_news() { continue }
     for _ in piece.text.words() {
       word += 1
       if word == sentences[position].words.size {

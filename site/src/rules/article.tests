@@ -40,7 +40,7 @@ test "an article is the same with its small print as without it, which stays in 
   }
 
   if has_credit { marked.push("[(Reporting by Ann Lee)]") }
-  gap = each("\n\n", "\n", "\r\n\r\n")
+  gap = each("\n\n", "\n", "\r\n\r\n", "\n\u{a0}\n")
   pasted = sample("pasted", marked.join(gap).replace("[", "").replace("]", ""))
   clean = sample("clean", plain.join(gap))
   expect drawn(pasted.body) == marked.join(" ")

@@ -33,11 +33,14 @@ pub fn pieces(text: Str) -> List<Piece> {
   found
 }
 
-// The text as it would be with no small print.
+// The text as it would be with no small print. A blank line loses any invisible characters, or
+// those that were around the small print would be left behind as words.
 pub fn news_in(all: [Piece]) -> Text {
   var news = ""
   for piece in all {
-    if piece.kind == :news { news.add(piece.text) }
+    if piece.kind == :news {
+      news.add(if piece.has_news() { piece.text } else { "\n" })
+    }
   }
 
   news
