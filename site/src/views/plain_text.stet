@@ -7,7 +7,7 @@ pub view PlainText(body: Body, spotlight: Int?) {
     <p class="copy">
       for i in paragraph.start..paragraph.end {
         <Placed body={body} position={i} spotlight={spotlight}>
-          view words(run) { {run.text(body.sentences[i])} }
+          view words(run) { <span>{run.text(body.sentences[i])}</span> }
         </Placed>
       }
     </p>
