@@ -1,11 +1,17 @@
 // Recognizes the paragraphs that only say who wrote an article.
 import unicode
 import ./names { are_names, bare, has_small_letter, is_label }
+import ./prose { has_fact }
 
 const most_byline_characters = 200
 
 // Such as "By Joe Bell", but not "By Monday" or "BY LAW ROADS MUST SHUT."
 pub fn is_byline(paragraph: Str) -> Bool {
+  // No figure or negation is set aside.
+  claim if result {
+    unicode.words(unicode.trim(paragraph))[1..].all(word => not has_fact(word))
+  }
+
   text = unicode.trim(paragraph)
   if text.first_chars(most_byline_characters).size < text.size { return false }
   words = unicode.words(text)
@@ -18,6 +24,13 @@ pub fn is_byline(paragraph: Str) -> Bool {
 
 // Such as "(Reporting by Ann Lee; Editing by Tom Ward)".
 pub fn is_credit(paragraph: Str) -> Bool {
+  // Nor is one here.
+  claim if result {
+    every word in unicode.words(paragraph) {
+      is_task(word) or word.lower_ascii() == "by" or not has_fact(word)
+    }
+  }
+
   words = unicode.words(paragraph)
   by = words.find_where(word => not is_task(word) and word.lower_ascii() != "and") else return false
   is_task(words[0])

@@ -33,18 +33,41 @@ fn is_dash(word: Str) -> Bool { word is "-" | "--" | "‐" | "‑" | "‒" | "�
 
 // `words` are those before the dash, and `text` is what follows it.
 fn is_dateline(words: [Str], text: Str) -> Bool {
+  // No figure or negation is set aside, apart from those in one date.
+  claim if result {
+    any start in 0..=words.size {
+      any end in start..=words.size { has_facts_only_in_date(words, start, end) }
+    }
+  }
+
   dated = without_agency(words)
   place = without_date(dated)
-  is_place(place) and (place.size < words.size or not continues(text))
+  if not is_place(place) { return false }
+  prove identical(words[place.size..dated.size], dated[place.size..])
+  prove has_facts_only_in_date(words, place.size, dated.size)
+  place.size < words.size or not continues(text)
+}
+
+spec fn has_facts_only_in_date(words: [Str], start: Int, end: Int) -> Bool {
+  0 <= start <= end <= words.size
+    and (start == end or is_date(words[start..end]))
+    and words[..start].all(word => not has_fact(word))
+    and words[end..].all(word => not has_fact(word))
 }
 
 fn without_agency(words: [Str]) -> [Str] {
+  claim result.size <= words.size and identical(result, words[..result.size])
+  claim words[result.size..].all(word => not has_fact(word))
+
   start = words.find_where(word => word.get(0) is some('(' | '[')) else return words
   is_closed = words[words.size - 1].bytes.last() is some(')' | ']')
   if is_closed and are_names(words[start..]) { words[..start] } else { words }
 }
 
 fn without_date(words: [Str]) -> [Str] {
+  claim result.size <= words.size and identical(result, words[..result.size])
+  claim result.size == words.size or is_date(words[result.size..])
+
   for start in 1..words.size {
     // Without one of these, it may be the end of a phrase such as "DEADLINE JAN 4".
     is_set_off = words[start - 1].ends_with(",") or words[start..].any(has_small_letter)

@@ -11,7 +11,8 @@ pub fn has_capital(word: Str) -> Bool { word != unicode.lower(word) }
 
 pub fn has_small_letter(word: Str) -> Bool { word != unicode.upper(word) }
 
-// Whether the words only name people, places and jobs, as "Ann de Vries, rail reporter in Leeds" does.
+// Whether the words only name people, places and jobs, as "Ann de Vries, rail reporter in Leeds"
+// does.
 pub fn are_names(words: [Str]) -> Bool {
   claim if result { words.all(word => not has_fact(word)) }
 
@@ -52,8 +53,8 @@ pub fn is_label(word: Str) -> Bool {
   word is "update" | "updated" | "breaking" | "latest" | "urgent" | "alert" | "exclusive"
       | "correction" | "corrected" | "warning" | "confirmed" | "unconfirmed" | "true" | "false"
       | "yes" | "open" | "closed" | "cancelled" | "canceled" | "guilty" | "dead" | "deaths" | "died"
-      | "killed" | "injured" | "hurt" | "wounded" | "missing" | "toll" | "total" | "before" | "after"
-      | "now" | "then" | "today" | "tonight" | "tomorrow" | "yesterday" | "morning" | "noon"
-      | "afternoon" | "evening" | "nightfall" | "midnight"
+      | "killed" | "injured" | "hurt" | "wounded" | "missing" | "toll" | "total" | "before"
+      | "after" | "now" | "then" | "today" | "tonight" | "tomorrow" | "yesterday" | "morning"
+      | "noon" | "afternoon" | "evening" | "nightfall" | "midnight"
     or is_weekday(word)
 }

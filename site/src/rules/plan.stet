@@ -1,5 +1,5 @@
 // Proposes what to read in the time that there is.
-import ./article { Article }
+import ./article { Article, Body }
 import ./ranking { Entry, is_accurate, is_read }
 
 // A careful pace, since news is dense with names and figures.
@@ -20,6 +20,16 @@ pub fn seconds_to_read(entry: Entry) -> Int {
     + (60 * words).ceil_div(words_a_minute)
     + seconds_to_compare_versions * entry.verdicts.count(verdict => verdict is :revised(_, _))
     + seconds_to_skim_a_repeat * entry.repeat_count()
+}
+
+// An article's counts, labels and reading time go by its sentences, whatever small print it has.
+pub proof fn small_print_changes_nothing(article: Article, other: Body, read: [Article]) {
+  require identical(other.sentences, article.body.sentences)
+
+  spec before = ranking.assess(article, read)
+  spec after = ranking.assess(Article { ..article, body: other }, read)
+  claim after.verdicts == before.verdicts
+  claim seconds_to_read(after) == seconds_to_read(before)
 }
 
 spec fn is_worth_reading(entry: Entry, seen: [Article]) -> Bool {

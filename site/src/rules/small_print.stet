@@ -8,26 +8,52 @@ import ./terms { ends_statement }
 pub type Kind = news | dateline | byline | advertisement | credit
 
 // A stretch of the text, with the spaces and the line break after it.
-pub data Piece { kind: Kind, text: Str }
+pub type Piece { pub readonly kind: Kind, pub readonly text: Str }
+  claim if @kind == :byline { is_byline(@text) }
+  claim if @kind == :advertisement { is_advertisement(@text) }
+  claim if @kind == :credit { is_credit(@text) }
 
 pub fn Piece.has_news(self) -> Bool { @kind == :news and not @text.is_blank() }
 
+spec fn joined(all: [Piece]) -> [u8] { all.flat_map(piece => piece.text.bytes) }
+
 pub fn pieces(text: Str) -> List<Piece> {
+  // Nothing is lost, changed or moved.
+  claim joined(result) == text.bytes
+
+  found = before_credits(text)
+  last_news = found.find_last_where(piece => piece.has_news() and not is_credit(piece.text))
+  var all = List<Piece>()
+  for i, piece in found {
+    invariant joined(all) == joined(found[..i])
+
+    is_after_news = i > (last_news else -1)
+    all.push(
+      if is_after_news and piece.has_news() { Piece { ..piece, kind: :credit } } else { piece }
+    )
+  }
+
+  all
+}
+
+// The pieces, with any credits still taken for news.
+fn before_credits(text: Str) -> List<Piece> {
+  claim joined(result) == text.bytes
+
+  all = paragraphs(text)
   var found = List<Piece>(), is_first = true
-  for paragraph in paragraphs(text) {
+  for i, paragraph in all {
+    invariant joined(found) == all[..i].flat_map(it => it.bytes)
+
     var rest = paragraph
     while not rest.is_empty() {
+      invariant joined(found) + rest.bytes == all[..i].flat_map(it => it.bytes) + paragraph.bytes
+
       piece = first_piece(rest, is_first)
       if piece.has_news() { is_first = false }
       found.push(piece)
       rest = rest[piece.text.size..]
     }
-  }
-
-  for edit piece in reverse found {
-    if not piece.has_news() { continue }
-    if not is_credit(piece.text) { break }
-    piece.kind = :credit
   }
 
   found
@@ -48,6 +74,9 @@ pub fn news_in(all: [Piece]) -> Text {
 
 // `is_first` says that there's no news above the paragraph.
 fn first_piece(paragraph: Str, is_first: Bool) -> Piece {
+  claim result.text.size <= paragraph.size
+    and result.text.bytes == paragraph.bytes[..result.text.size]
+
   for text in [paragraph, heading(paragraph)] {
     if is_advertisement(text) { return Piece { kind: :advertisement, text } }
     if is_first and is_byline(text) { return Piece { kind: :byline, text } }
@@ -69,20 +98,25 @@ fn heading(paragraph: Str) -> Str {
 // Each paragraph, and each blank line. These can't be those of prose.stet, which would join a
 // byline to a figure below it, or an advertisement to the question above it.
 fn paragraphs(text: Str) -> List<Str> {
+  claim result.flat_map(paragraph => paragraph.bytes) == text.bytes
+
   var found = List<Str>(), start = 0, end = 0
   for line in text.split_inclusive('\n') {
+    invariant found.flat_map(paragraph => paragraph.bytes) == text.bytes[..start]
+
     if line.is_blank() and start < end {
       found.push(text[start..end])
       start = end
     }
 
     end += line.size
-    if end == text.size or ends_paragraph(line) {
+    if ends_paragraph(line) {
       found.push(text[start..end])
       start = end
     }
   }
 
+  if start < text.size { found.push(text[start..]) }
   found
 }
 

@@ -7,7 +7,9 @@ pub view Placed(body: Body, position: Int, spotlight: Int?, words: view(Run)) {
   <PrintAt body={body} position={position} word={0}/>
   <Spotlight is_on={spotlight == position}>
     for run in body.runs(position) {
-      if run.start > 0 { " " <PrintAt body={body} position={position} word={run.start}/> }
+      if run.start > 0 {
+        " " <PrintAt body={body} position={position} word={run.start}/>
+      }
       words(run)
     }
   </Spotlight>
@@ -17,6 +19,7 @@ pub view Placed(body: Body, position: Int, spotlight: Int?, words: view(Run)) {
 // The small print that's after the last sentence.
 pub view EndPrint(body: Body) {
   position = body.sentences.size
+
   if body.small_print_at(position, 0).is_empty() { return }
 
   <p class="copy"><PrintAt body={body} position={position} word={0}/></p>
