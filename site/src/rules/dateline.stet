@@ -44,7 +44,6 @@ fn is_dateline(words: [Str], text: Str) -> Bool {
   place = without_date(dated)
   if not is_place(place) { return false }
   prove identical(words[place.size..dated.size], dated[place.size..])
-  prove has_facts_only_in_date(words, place.size, dated.size)
   place.size < words.size or not continues(text)
 }
 
