@@ -2,6 +2,7 @@ test "a byline is \"By\" and some names" {
   expect is_byline(
     each(
       "By Joe Bell",
+      "By Omar Said in Port Said",
       "BY JOE BELL",
       "by Joe Bell.",
       "\u{feff}By\u{a0}Will O’Neill Jr.\r\n",

@@ -30,7 +30,7 @@ fn may_be_news(word: Str) -> Bool {
   has_fact(word)
     or word.has('?')
     or word.has('!')
-    or bare(word) is "is" | "are" | "was" | "were" | "has" | "have" | "had" | "been" | "said"
+    or bare(word) is "is" | "are" | "was" | "were" | "has" | "have" | "had" | "been"
 }
 
 // The empty word is a mark that stands alone, such as "&" or "|".
