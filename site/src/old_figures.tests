@@ -40,6 +40,7 @@ test "an old figure with a word changed, a dateline or a source is an earlier ve
   text = each(
     copy post.text,
     "HOLBECK, Jan 5 (Wire) - {derailed}",
+    "Holbeck, Jan 5 (Wire) - {derailed}",
     derailed.replace(".", ", police said."),
   )
   expect_52_to_be_the_latest(open_with([wire, herald, Details { ..post, text }]))

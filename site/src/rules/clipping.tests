@@ -82,17 +82,22 @@ test "a story's articles are just as they'd be if there were no other story" (dr
   expect drawn(own, history) == drawn(own.filter(it => it.details.story == "fire"), history)
 }
 
-// Any two of these are close enough for a "Different wording" note.
+// Any two of these are close enough for a "Different wording" note, or only differ in a dateline.
 table Wording | template: Str {
   plain       | "A train derailed outside Holbeck on Monday, injuring # people."
   reworded    | "A train derailed near Holbeck on Monday, injuring # people."
   datelined   | "HOLBECK, Jan 5 (Wire) - A train derailed outside Holbeck on Monday, injuring # people."
+  prefaced    | "Holbeck, Jan 5 (Wire) - A train derailed outside Holbeck on Monday, injuring # people."
   sourced     | "A train derailed outside Holbeck on Monday, injuring # people, police said."
   cut         | "A train derailed outside Holbeck, injuring #."
 }
 
 data Toll { injured: Count, wording: Wording, added: u8 }
 type Tolls = List<Toll> where it.size <= 9
+
+fn Toll.sentence(self) -> (Count, Wording) {
+  (@injured, if @wording == :datelined { :plain } else { @wording })
+}
 
 // The tolls are filed in order, an hour apart, and added in any order.
 test "figures are older or newer by when they first appeared, however they're worded" (
@@ -115,8 +120,7 @@ test "figures are older or newer by when they first appeared, however they're wo
       entry = ranking.assess(article, articles[known..=known])
       expect (entry.superseded_count() == 1) == (appeared[i] < appeared[known])
       expect (entry.correction_count() == 1) == (appeared[i] > appeared[known])
-      expect (entry.new_count() == 0)
-        == ((tolls[i].injured, tolls[i].wording) == (tolls[known].injured, tolls[known].wording))
+      expect (entry.new_count() == 0) == (tolls[i].sentence() == tolls[known].sentence())
     }
   }
 }
