@@ -2,7 +2,7 @@
 import json
 import test_tabs { BrowserTab, css, open_tab }
 import ./rules/details { Details, Field }
-import ./rules/samples { clipped }
+import ./rules/samples { clipped, report }
 
 // Opens "My articles" with these already added, at /articles/mine-0, /articles/mine-1 and so on.
 pub fn open_with(all: [Details]) -> BrowserTab {
@@ -56,4 +56,15 @@ pub fn remove_at(tab: BrowserTab, address: Str) {
   tab.visit(address)
   tab.click("Remove")
   tab.click("Remove it")
+}
+
+// Opens "My articles" with up to three texts on one story, from the outlets A, B and C, an hour
+// apart. A "¶" stands for a blank line. `read` has the outlets to mark as read.
+pub fn open_story(texts: [Str], read: [Str] = []) -> BrowserTab {
+  tab = open_with(List.filled_by(texts.size, i => {
+    report("Crash", ["A", "B", "C"][i], "05 0{i}:00", texts[i].replace(" ¶ ", "\n\n"))
+  }))
+
+  for outlet in read { tab.click("Mark read: {outlet} reports") }
+  tab
 }
