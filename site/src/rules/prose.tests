@@ -1,4 +1,4 @@
-import ./samples { is_hidden }
+import ./samples { Count, is_hidden }
 
 fn split(text: Str) -> List<List<Text>> {
   paragraphs(text).map(paragraph => paragraph.map(sentence => sentence.text))
@@ -64,6 +64,45 @@ test "nor is the entry under a label in a fact box" {
   if frame == "£_m" and seen != "3" { return }
   box = "Dead\n\n{frame.replace("_", seen)}\n\nHurt\n\n{frame.replace("_", changed)}"
   expect not is_hidden("Dead\n\n{frame.replace("_", changed)}", box)
+}
+
+const entries: List<Text> = [
+  "#", "# people", "At least #", "About # people", "More than # so far", "An estimated #",
+  "Up to # injured", "Now #, police said", "Between # and 90", "Confirmed at #", "Over £#m",
+  "At least #, including 2 children",
+]
+
+data Entry { frame: u8, stop: u8, has_comment: Bool }
+
+fn Entry.text(self, figure: Int) -> Text {
+  ending = ["", ".", "!", ".”"][@stop % 4]
+  comment = if @has_comment and ending != "" { " Crews are still searching." } else { "" }
+  entries[Int(@frame) % entries.size].replace("#", "{figure}") + ending + comment
+}
+
+test "a fact box is hidden just when each label has the figure that she read under it" (
+  entry: Entry,
+  seen: (Count, Count),
+  next: (Count, Count),
+) {
+  gap = each("\n\n", "\n", "\r\n\r\n")
+  boxes = [seen, next].map(((dead, hurt)) => {
+    ["Deaths", entry.text(dead), "Injuries", entry.text(hurt)].join(gap)
+  })
+
+  expect is_hidden(boxes[1], boxes[0]) == (seen == next)
+}
+
+test "a heading stays apart from a full sentence, however short, that has a figure or a negation" {
+  text = each(
+    "At least 12 people died.",
+    "About 12 are missing.",
+    "Police arrested 3.",
+    "Rovers won 3-0.",
+    "It isn’t safe.",
+    "The crash leaves at least 12 people in hospital.",
+  )
+  expect split("Train crash\n\n{text}") == [["Train crash"], [text]]
 }
 
 test "a figure stays with any full stop before it, and so does a small letter" {
