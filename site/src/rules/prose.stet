@@ -2,12 +2,13 @@
 // piece at a time, as "Jan. 12" is by "Jan. 3" and "Feb. 12". So when in doubt, this doesn't cut.
 import unicode
 import ./sentence { Sentence }
-import ./terms { ends_clause, has_digit, words_of }
+import ./terms { Term, ends_clause, has_digit, words_of }
 import ./vocabulary
 
 const opening = ascii_set("\"'([")
 const closing = ascii_set("\"')]")
 const consonants = ascii_set("bcdfghjklmnpqrstvwxz")
+const most_entry_words = 5
 
 pub fn paragraphs(text: Str) -> List<List<Sentence>> {
   unwrapped(text).map(words => sentences(words).map(run => Sentence(run.join(" "))))
@@ -20,9 +21,10 @@ fn unwrapped(text: Str) -> List<List<Text>> {
   for line in text.split_text("\n") {
     words = line.words().list()
     if open.last() is some(last) and words.first() is some(next) {
-      leads_on = ends_clause(last) or last.has('?') or starts_small(next) or is_entry(line)
-      is_heading = is_after_blank and not leads_on
-      if is_heading or ends_sentence(last, next) { found.push(replace(edit open, [])) }
+      leads_on = ends_clause(last) or last.has('?') or starts_small(next)
+      if ends_sentence(last, next) or (is_after_blank and not leads_on and not needs_label(line)) {
+        found.push(replace(edit open, []))
+      }
     }
 
     for word in words { open.push(word) }
@@ -92,8 +94,31 @@ pub fn has_fact(text: Str) -> Bool {
 fn is_bare_answer(word: Str) -> Bool { ends_in_stop(word) and has_fact(word) }
 
 // Nor does a line such as "12 people" or "At least 12" without its label in a fact box.
-fn is_entry(line: Str) -> Bool {
+fn needs_label(line: Str) -> Bool {
   has_fact(if ends_in_stop(line.trim()) { line.trim().cut(' ').0 } else { line })
+    or starts_with_entry(line)
+}
+
+// Whether a text starts with a fact box's entry, such as "At least 12.", and not with a full
+// sentence. An entry has a figure or a negation, a few other words at most, and no verb.
+pub fn starts_with_entry(text: Str) -> Bool {
+  first = sentences(text.words().map(word => "{word}")).first() else return false
+  terms = words_of(first.join(" ")).flat_map(word => word.terms)
+  terms.any(term => term.is_fact())
+    and terms.count(term => term.kind == :word) <= most_entry_words
+    and not has_verb(terms)
+}
+
+// A past tense needs a subject before it, so "12 injured" and "an estimated 12" have none.
+fn has_verb(terms: [Term]) -> Bool {
+  var has_subject = false
+  for term in terms {
+    if vocabulary.is_auxiliary(term.text) { return true }
+    if has_subject and vocabulary.is_past_tense(term.text) { return true }
+    has_subject = term.kind == :word and term.text is not "a" | "an"
+  }
+
+  false
 }
 
 fn is_abbreviation(stem: Str) -> Bool {

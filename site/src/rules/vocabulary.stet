@@ -41,6 +41,15 @@ pub fn is_auxiliary(word: Str) -> Bool {
     | "would" | "can" | "could" | "may" | "might" | "must" | "should"
 }
 
+// "Said" is left out, since "At least 12, police said" is no more a full sentence than "At least 12".
+pub fn is_past_tense(word: Str) -> Bool {
+  word.ends_with("ed")
+    or word is "beat" | "began" | "bought" | "broke" | "came" | "caught" | "cost" | "cut" | "fell"
+      | "found" | "gave" | "got" | "held" | "hit" | "hurt" | "kept" | "left" | "lost" | "made"
+      | "met" | "paid" | "put" | "ran" | "rose" | "sank" | "saw" | "sent" | "set" | "shot" | "sold"
+      | "spent" | "struck" | "took" | "went" | "won"
+}
+
 // These are figures that have no usual spelling in digits.
 pub fn is_amount(word: Str) -> Bool {
   word is "hundred" | "hundreds" | "thousand" | "thousands" | "million" | "millions" | "billion"
