@@ -1,6 +1,6 @@
 // Datelines, bylines, advertisements and credits aren't news.
 import test_tabs { BrowserTab, css, open_tab }
-import ./own_samples { add_each, counts, fill_in, headlines, open_with, typed }
+import ./own_samples { add_each, counts, fill_in, headlines, open_story, open_with, typed }
 import ./rules/details { Details }
 import ./rules/samples { report }
 import ./views/audit { update_notes }
@@ -91,6 +91,55 @@ test "sentences that only look like small print are highlighted whole" {
   expect tab.texts(css("mark.fresh")) == sentences and shown(tab) == sentences
 }
 
+test "news that only looks like a dateline stays in the list, and isn't dimmed" {
+  (seen, text) = each(
+    (
+      "LEEDS - Two people died. ¶ YORK - Five people died.",
+      "LEEDS - Five people died. ¶ YORK - Two people died.",
+    ),
+    (
+      "SMITH (Lab) - 12,345 votes ¶ JONES (Con) - 12,301 votes",
+      "JONES (Con) - 12,345 votes ¶ SMITH (Lab) - 12,301 votes",
+    ),
+    ("SMITH (Lab) - 12,345 votes", "JONES (Con) - 12,345 votes"),
+    ("SENATE, 52-47-1 - The bill passed.", "SENATE, 60-39-1 - The bill passed."),
+    ("SAFE - Tap water in Holbeck.", "UNSAFE - Tap water in Holbeck."),
+    (
+      "{derailed} ¶ NEXT HEARING, Jan 9 - Leeds Crown Court.",
+      "{derailed} ¶ NEXT HEARING, Jan 16 - Leeds Crown Court.",
+    ),
+  )
+  tab = open_story([seen, text], read: ["A"])
+  expect headlines(tab) == ["B reports"]
+  tab.click("B reports")
+  expect tab.count(css(".small-print")) == 0
+  expect tab.texts(css("a.repeat")).join("")
+    == if text.starts_with(derailed) { derailed } else { "" }
+}
+
+test "a reprint has nothing to add under a dateline that has a date or an agency" {
+  front = each(
+    "HOLBECK, Jan 4 - ",
+    "By Joe Bell ¶ HOLBECK (Wire) – ",
+    "HOLBECK, England (AP) — ",
+    "HOLBECK, England, Jan 5 (Wire) - ",
+  )
+  tab = open_story([derailed, front + derailed], read: ["A"])
+  expect counts(tab) == [] and tab.is_visible("1 article with nothing to add")
+}
+
+test "bare capitals are part of their sentence" {
+  tab = open_story([derailed, "{each("HOLBECK", "UNTRUE")} - {derailed}"], read: ["A"])
+  expect counts(tab) == ["B reports", "1 new of 1 sentence"]
+}
+
+test "a later figure is quoted with the bare capitals before it" {
+  tab = open_story([derailed, "NORTH HOLBECK — {derailed_52}"])
+  tab.click("A reports")
+  expect update_notes(tab)
+    == ["Later changed | NORTH HOLBECK — {derailed_52} | B, 5 January 2027, 01:00"]
+}
+
 test "small print can be searched for, and is kept through an edit" {
   tab = open_tab("/")
   add_each(tab, [wire, post])
@@ -116,6 +165,14 @@ test "an article that was saved and read before small print was left out stays r
   tab.reload()
   expect tab.texts(css(".read a")) == ["Wire reports"]
   expect counts(tab) == [] and tab.is_visible("1 article with nothing to add")
+}
+
+test "so does one that was saved while its capitals were taken for a dateline" {
+  tab = open_story(["SAFE - Tap water in Holbeck.", "UNSAFE - Tap water in Holbeck."])
+  tab.store(:local, "own-history", `{"ids":["0"]}`)
+  tab.reload()
+  expect tab.texts(css(".read a")) == ["A reports"]
+  expect counts(tab) == ["B reports", "1 new of 1 sentence"]
 }
 
 test "a text that's all small print is accepted, and has nothing to add" {
