@@ -29,6 +29,25 @@ test "a date can be written in several ways" {
   expect is_found("CAPE MAY, {date}{each("", ",")} (Wire) - ")
 }
 
+test "figures are a date just when the calendar has one" {
+  year = each(2027, 2028)
+  days = time.Date { year, month: 1, day: 1 }.through(time.Date { year, month: 12, day: 31 })
+  real = Set.of(days.map(it => (Int(it.month), Int(it.day))))
+  for month in [0, 1, 2, 4, 12, 13, 47] {
+    for day in [0, 1, 12, 13, 28, 29, 30, 31, 32, 52] {
+      is_real = real.has((month, day))
+      expect is_found("HOLBECK, {year}-{month}-{day} - ") == is_real
+      expect is_found("HOLBECK, {day}/{month}/{year} - ") == (is_real or real.has((day, month)))
+      expect is_found("HOLBECK, {month}.{day}.{year % 100} - ")
+        == (is_real or real.has((day, month)))
+      expect not is_found("SENATE, {day}-{month}-{year % 10} - ")
+      name = time.month_names.get(month - 1) else continue
+      expect is_found("HOLBECK, {name} {day}, {year} - ") == is_real
+      expect is_found("HOLBECK, {day} {name} (Wire) - ") == (is_real or (month, day) == (2, 29))
+    }
+  }
+}
+
 test "any space will do, and the text may start on the next line" {
   expect is_found(each("\u{feff} HOLBECK\u{a0}(Wire)\u{a0}—\u{2009}", "\tHOLBECK  -\r\n"))
   expect is_found("HOLBECK, Jan 4 (Wire) -", rest: "")

@@ -21,6 +21,11 @@ pub fn pieces(text: Str) -> List<Piece> {
   // Nothing is lost, changed or moved.
   claim joined(result) == text.bytes
 
+  // Once the news has begun, none of it is set aside as a dateline or a byline.
+  claim every i, piece in result {
+    if piece.kind is :dateline | :byline { result[..i].all(it => not it.has_news()) }
+  }
+
   found = before_credits(text)
   last_news = found.find_last_where(piece => piece.has_news() and not is_credit(piece.text))
   var all = List<Piece>()

@@ -35,6 +35,40 @@ test "small print that's out of its place, or part of a paragraph, is news" {
   expect found_in(text) == [] and news(text) == text
 }
 
+test "capitals are a dateline just when they have an agency or a date, and lead the news" {
+  (above, is_first) = each(
+    ("", true),
+    ("Advertisement\n\nBy Joe Bell\n\n", true),
+    ("It shut.\n", false),
+    ("Train crash\n\n", false),
+  )
+  (front, is_marked) = each(
+    ("HOLBECK", false),
+    ("HOLBECK, England", false),
+    ("HOLBECK, 52-47-1", false),
+    ("HOLBECK, Jan 4", true),
+    ("SMITH (Lab)", true),
+    ("HOLBECK, England (AP)", true),
+  )
+  (rest, is_entry) = each(
+    ("Two people died.", false),
+    ("34 were hurt.", false),
+    ("Bridge shut\n\nIt fell.", false),
+    ("Two trains\ncollided on Monday.", false),
+    ("\n\nA train derailed, injuring 34 people", false),
+    ("12", true),
+    ("None.", true),
+    ("12,345 votes.", true),
+    ("12,345 votes (45.2%, up 3.1 points)", true),
+    ("At least 12. Crews are still searching.", true),
+    ("12,345 votes\nJONES (Con) - 12,301 votes\nTurnout was low.", true),
+    ("\n\nAdvertisement\n\nAt least 12.", true),
+  )
+  found = found_in("{above}{front} - {rest}").filter(it => it.starts_with("dateline"))
+  expect found.join("")
+    == if is_first and is_marked and not is_entry { "dateline: {front} -" } else { "" }
+}
+
 test "a byline is still first, and a credit last, beside other small print" {
   text = "Advertisement\n\nBy Joe Bell\n\nBy Ann Lee\n\nIt shut.\n\n{credit}\n\nAdvertisement\n"
   expect news(text).trim() == "It shut."
