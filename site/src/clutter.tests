@@ -19,7 +19,7 @@ fn crash(outlet: Str, filed: Str, paragraphs: [Text]) -> Details {
 const wire = crash("Wire", "04 21:30", ["HOLBECK, Jan 4 (Wire) - {derailed}", closed, credit])
 
 const herald = crash("Herald", "05 07:00", [
-  "NORTH HOLBECK — {derailed_52}",
+  "NORTH HOLBECK (Herald) — {derailed_52}",
   "ADVERTISEMENT",
   "The driver is in hospital.",
 ])

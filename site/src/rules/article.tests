@@ -22,6 +22,8 @@ const news: List<Text> = [
   "Is it open?", "No. It is shut.", "They said:", "“It fell,” he said.", "It shut at 5 p.m.",
 ]
 
+const dateline = "HOLBECK, Jan 4 (Wire) -"
+
 data Drawn { news: u8, has_dateline: Bool, has_advertisement: Bool }
 
 test "an article is the same with its small print as without it, which stays in place" (
@@ -35,8 +37,12 @@ test "an article is the same with its small print as without it, which stays in 
   for it in all {
     text = news[it.news % 8]
     if it.has_advertisement { marked.push("[Advertisement]") }
-    marked.push(if it.has_dateline { "[HOLBECK, Jan 4 (Wire) -] {text}" } else { text })
-    plain.push(text)
+
+    // After some news, or as the label of a bare "No.", the same words are news too.
+    is_dateline = it.has_dateline and plain.is_empty() and not text.starts_with("No.")
+    kept = if it.has_dateline and not is_dateline { "{dateline} {text}" } else { text }
+    marked.push(if is_dateline { "[{dateline}] {text}" } else { kept })
+    plain.push(kept)
   }
 
   if has_credit { marked.push("[(Reporting by Ann Lee)]") }

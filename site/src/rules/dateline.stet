@@ -2,21 +2,25 @@
 // when in doubt, this finds none.
 import time
 import unicode
-import ./names { are_names, bare, has_capital, has_small_letter, is_label, is_weekday }
-import ./prose { ends_in_stop, has_fact, starts_small }
+import ./names { are_names, bare, has_small_letter, is_label, is_weekday }
+import ./prose { has_fact }
 
 const most_place_words = 6
+const most_region_words = 4
 const most_date_words = 4
 const most_agency_words = 4
+
+// A date with no year could be in this one, which has every day that any has.
+const leap_year = 2000
 
 // The rest of a paragraph, if it starts with a dateline.
 pub fn text_after(paragraph: Str) -> Str? {
   var words = List<Str>(), rest = unicode.split_prefix_where(paragraph, is_gap).1
-  for _ in 0..=most_place_words + most_date_words + most_agency_words {
+  for _ in 0..=most_place_words + most_region_words + most_date_words + most_agency_words {
     (word, after_word) = unicode.split_prefix_where(rest, c => not is_gap(c))
     (gap, after_gap) = unicode.split_prefix_where(after_word, is_gap)
     if is_dash(word) {
-      return if is_dateline(words, after_gap) { after_gap } else { none }
+      return if is_dateline(words) { after_gap } else { none }
     }
 
     if gap.is_empty() or gap.has('\n') { return none }
@@ -31,8 +35,8 @@ fn is_gap(c: Char) -> Bool { c.is_space() or c == '\u{feff}' }
 
 fn is_dash(word: Str) -> Bool { word is "-" | "--" | "‐" | "‑" | "‒" | "–" | "—" | "―" | "−" }
 
-// `words` are those before the dash, and `text` is what follows it.
-fn is_dateline(words: [Str], text: Str) -> Bool {
+// `words` are those before the dash.
+fn is_dateline(words: [Str]) -> Bool {
   // No figure or negation is set aside, apart from those in one date.
   claim if result {
     any start in 0..=words.size {
@@ -42,9 +46,9 @@ fn is_dateline(words: [Str], text: Str) -> Bool {
 
   dated = without_agency(words)
   place = without_date(dated)
-  if not is_place(place) { return false }
   prove identical(words[place.size..dated.size], dated[place.size..])
-  place.size < words.size or not continues(text)
+  (has_agency, has_date) = (dated.size < words.size, place.size < dated.size)
+  ((has_agency or has_date) and is_place(place)) or (has_agency and is_place_in_region(place))
 }
 
 spec fn has_facts_only_in_date(words: [Str], start: Int, end: Int) -> Bool {
@@ -79,8 +83,20 @@ fn without_date(words: [Str]) -> [Str] {
 fn is_place(words: [Str]) -> Bool {
   words.size <= most_place_words
     and words.sum(word => bare(word).char_count()) > 1  // It isn't the "Q" or "A" of an interview.
-    and words.all(word => word.char_list().all(is_in_place))
-    and not words.any(word => has_small_letter(word) or is_label(bare(word)))
+    and not words.any(has_small_letter)
+    and could_name_a_place(words)
+}
+
+// Such as "HOLBECK, West Yorkshire".
+fn is_place_in_region(words: [Str]) -> Bool {
+  comma = words.find_where(word => word.ends_with(",")) else return false
+  words[comma + 1..].size <= most_region_words
+    and is_place(words[..=comma])
+    and could_name_a_place(words)
+}
+
+fn could_name_a_place(words: [Str]) -> Bool {
+  words.all(word => word.char_list().all(is_in_place) and not is_label(bare(word)))
     and are_names(words)
 }
 
@@ -88,44 +104,47 @@ fn is_in_place(c: Char) -> Bool {
   unicode.is_word_char(c) or c is '.' | ',' | '\'' | '’' | '-' | '/' | '&'
 }
 
-// Whether the text needs the capitals before it, as in "NASA - the space agency - said" or a fact
-// box's "ARRESTS - 12".
-fn continues(text: Str) -> Bool {
-  line = text.cut('\n').0.trim()
-  words = line.words_n(5)
-  first = words.first() else return false
-  is_short = words.size <= if ends_in_stop(line) { 1 } else { 4 }
-  (starts_small(first) and not has_capital(first)) or (is_short and has_fact(line))
-}
+type DatePart = weekday | month(Int) | day(Int) | year(Int) | digits
 
-type DatePart = weekday | month | day | year | digits
-
+// Whether the words are a date that could be real.
 fn is_date(words: [Str]) -> Bool {
   parts = words.filter_map(date_part)
   if parts.size < words.size { return false }
   match if parts.first() == DatePart.weekday { parts[1..] } else { parts[..] } {
     [] | [:digits] => true
-    [:month, :day] | [:day, :month] | [:month, :day, :year] | [:day, :month, :year] => true
+    [:month(month), :day(day)] | [:day(day), :month(month)] => exists(leap_year, month, day)
+    [:month(month), :day(day), :year(year)] => exists(year, month, day)
+    [:day(day), :month(month), :year(year)] => exists(year, month, day)
     else => false
   }
 }
 
+fn exists(year: Int, month: Int, day: Int) -> Bool { time.Date.of(year, month, day) is not none }
+
 fn date_part(written: Str) -> DatePart? {
   word = written.trim_end_chars(ascii_set(".,")).lower_ascii()
   if is_weekday(word) { return :weekday }
-  if word.size >= 3 and time.month_names.any(name => name.lower_ascii().starts_with(word)) {
-    return :month
-  }
-
-  if word.split_in(ascii_set("-/.")).map(it => it.parse_digits(10) is not none)
-      == [true, true, true] {
-    return :digits
-  }
+  month = time.month_names.find_where(name => name.lower_ascii().starts_with(word))
+  if word.size >= 3 and month is some(at) { return :month(at + 1) }
+  if is_date_in_digits(word) { return :digits }
 
   (digits, ending) = unicode.split_prefix_where(word, c => c.is_digit())
-  match (try digits.to_int(), ending) {
-    (1..=31, "" | "st" | "nd" | "rd" | "th") => :day
-    (1000..=9999, "") => :year
+  number = try digits.to_int()
+  match (number, ending) {
+    (1..=31, "" | "st" | "nd" | "rd" | "th") => :day(number)
+    (1000..=9999, "") => :year(number)
     else => none
+  }
+}
+
+// Such as "2027-01-04", or "4/1/2027" or "04.01.27" with the day and the month either way round.
+fn is_date_in_digits(word: Str) -> Bool {
+  parts = word.split_in(ascii_set("-/.")).list()
+  numbers = parts.map(part => part.parse_digits(10))
+  [some(first), some(second), some(third)] = numbers else return false
+  match (parts[0].size, parts[1].size, parts[2].size) {
+    (4, 1..=2, 1..=2) => first >= 1000 and exists(first, second, third)
+    (1..=2, 1..=2, 2 | 4) => exists(third, second, first) or exists(third, first, second)
+    else => false
   }
 }

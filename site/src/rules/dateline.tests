@@ -6,11 +6,17 @@ fn is_found(front: Str, rest: Str = text) -> Bool {
   true
 }
 
-test "a dateline is a place, perhaps a date, perhaps an agency, and a dash" {
+test "a dateline is a place, a date or an agency or both, and a dash" {
   place = each("HOLBECK", "NORTH HOLBECK", "ST. JOHN’S", "SÃO PAULO/STOKE-ON-TRENT", "PARIS, TEXAS")
   date = each("", ", Jan 4", " Jan. 31", ", 4th January 2027")
   agency = each("", " (Wire)", " (Agence France-Presse)", " [AP]")
-  expect is_found("{place}{date}{agency} {each("-", "--", "–", "—")} ")
+  expect is_found("{place}{date}{agency} {each("-", "--", "–", "—")} ") == (date + agency != "")
+}
+
+test "with an agency, the place may have a region" {
+  region = each("England", "West Yorkshire", "Ill.", "N. Ireland", "Isle of Man", "D.C., America")
+  agency = each("", " (AP)")
+  expect is_found("NORTH HOLBECK, {region}{each("", ", Jan 5")}{agency} — ") == (agency != "")
 }
 
 test "a date can be written in several ways" {
@@ -49,7 +55,7 @@ test "figures are a date just when the calendar has one" {
 }
 
 test "any space will do, and the text may start on the next line" {
-  expect is_found(each("\u{feff} HOLBECK\u{a0}(Wire)\u{a0}—\u{2009}", "\tHOLBECK  -\r\n"))
+  expect is_found(each("\u{feff} HOLBECK\u{a0}(Wire)\u{a0}—\u{2009}", "\tHOLBECK  [AP]  -\r\n"))
   expect is_found("HOLBECK, Jan 4 (Wire) -", rest: "")
 }
 
@@ -58,31 +64,43 @@ test "other words before a dash aren't a dateline" {
     each(
       "",
       "- ",
-      "Holbeck - ",
-      "HOLBECK-",
-      "HOLBECK -",
-      "HOLBECK— ",
-      "HOLBECK: ",
+      "HOLBECK - ",
+      "HOLBECK (Wire)-",
+      "HOLBECK (Wire) -",
+      "HOLBECK (Wire)— ",
+      "HOLBECK (Wire): ",
       "(Wire) - ",
       "Jan 4 - ",
-      "Q - ",
-      "HOLBECK residents - ",
-      "HOLBECK, England (AP) - ",
-      "SHUT\nHOLBECK - ",
-      "“HOLBECK - ",
       "HOLBECK (Wire - ",
       "HOLBECK (pictured) - ",
       "HOLBECK, Jan 32 - ",
-      "WHY? - ",
-      "THE BRIDGE OVER THE MARLE STAYS SHUT - ",
-      "THE LINE IS SHUT - ",
-      "UPDATE - ",
-      "BREAKING NEWS — ",
-      "MONDAY - ",
-      "FALSE - ",
+      "HELPLINE, 0800-555-123 - ",
       "DEATH TOLL, Jan 4 - ",
     )
   )
+}
+
+test "nor are words that aren't a place, even with an agency" {
+  front = each(
+    "Holbeck",
+    "Holbeck, England",
+    "Q",
+    "HOLBECK residents",
+    "HOLBECK England",
+    "HOLBECK, residents",
+    "HOLBECK, Closed",
+    "HOLBECK, Train Driver Dies In Hospital",
+    "SHUT\nHOLBECK",
+    "“HOLBECK",
+    "WHY?",
+    "THE BRIDGE OVER THE MARLE STAYS SHUT",
+    "THE LINE IS SHUT",
+    "UPDATE",
+    "BREAKING NEWS",
+    "MONDAY",
+    "FALSE",
+  )
+  expect not is_found("{front}{each("", " (Wire)")} - ")
 }
 
 test "nor is anything with a negation, or a figure that isn't its date" {
@@ -95,6 +113,9 @@ test "nor is anything with a negation, or a figure that isn't its date" {
     "M62",
     "HOLBECK, 34",
     "HOLBECK, Jan 4, 52",
+    "HOLBECK, Feb 30",
+    "HOLBECK, Platform Two",
+    "HOLBECK, Not England",
     "HOLBECK (34 Trains)",
     "HOLBECK (Not Verified)",
     "DEADLINE JAN 4",
@@ -102,12 +123,8 @@ test "nor is anything with a negation, or a figure that isn't its date" {
   expect not is_found("{front}{each("", " (Wire)")} - ")
 }
 
-test "capitals stay with an aside or a fact box's entry, unless they have a date or an agency" {
-  rest = each("the space agency - said so.", "12", "None.", "At least 12\nFINES - 3")
-  expect not is_found("NASA - ", rest: rest)
+test "a sentence after a dateline may start with a figure, a quote, a brand or a small letter" {
+  rest = each("34 people died.", "“No,” he said.", "eBay has left.", "the space agency - said so.")
   expect is_found(each("HOLBECK (Wire) - ", "HOLBECK, Jan 4 - "), rest: rest)
-}
-
-test "a sentence after a dateline may start with a figure, a quote or a brand" {
-  expect is_found("HOLBECK - ", rest: each("34 people died.", "“No,” he said.", "eBay has left."))
+  expect not is_found("NASA - ", rest: rest)
 }

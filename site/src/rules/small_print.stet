@@ -2,7 +2,7 @@
 import unicode
 import ./credits { is_byline, is_credit }
 import ./dateline
-import ./prose { starts_small }
+import ./prose { starts_small, starts_with_entry }
 import ./terms { ends_statement }
 
 pub type Kind = news | dateline | byline | advertisement | credit
@@ -54,7 +54,7 @@ fn before_credits(text: Str) -> List<Piece> {
     while not rest.is_empty() {
       invariant joined(found) + rest.bytes == all[..i].flat_map(it => it.bytes) + paragraph.bytes
 
-      piece = first_piece(rest, is_first)
+      piece = first_piece(rest, is_first, all[i + 1..])
       if piece.has_news() { is_first = false }
       found.push(piece)
       rest = rest[piece.text.size..]
@@ -77,8 +77,9 @@ pub fn news_in(all: [Piece]) -> Text {
   news
 }
 
-// `is_first` says that there's no news above the paragraph.
-fn first_piece(paragraph: Str, is_first: Bool) -> Piece {
+// `is_first` says that there's no news above the paragraph, and `below` has the paragraphs after
+// it.
+fn first_piece(paragraph: Str, is_first: Bool, below: [Str]) -> Piece {
   claim result.text.size <= paragraph.size
     and result.text.bytes == paragraph.bytes[..result.text.size]
 
@@ -87,8 +88,18 @@ fn first_piece(paragraph: Str, is_first: Bool) -> Piece {
     if is_first and is_byline(text) { return Piece { kind: :byline, text } }
   }
 
-  rest = dateline.text_after(paragraph) else return Piece { kind: :news, text: paragraph }
-  Piece { kind: :dateline, text: paragraph[..paragraph.size - rest.size] }
+  if is_first and dateline.text_after(paragraph) is some(rest) and not entry_follows(rest, below) {
+    return Piece { kind: :dateline, text: paragraph[..paragraph.size - rest.size] }
+  }
+
+  Piece { kind: :news, text: paragraph }
+}
+
+// What looks like a dateline may be the label in a fact box, as in "SMITH (Lab) - 12,345 votes".
+fn entry_follows(rest: Str, below: [Str]) -> Bool {
+  if not rest.is_empty() { return starts_with_entry(heading(rest)) }
+  next = below.first_where(it => not it.is_blank() and not is_advertisement(it)) else return false
+  starts_with_entry(heading(next))
 }
 
 fn is_advertisement(text: Str) -> Bool { unicode.trim(text).equals_no_case_ascii("advertisement") }

@@ -13,7 +13,7 @@ test "each kind is found, however the paragraphs are parted" {
   ]
   expect found_in(paragraphs.join(each("\n\n", "\n", "\r\n\r\n", " \n\u{a0}\n\n"))) == [
     "byline: By Joe Bell", "dateline: HOLBECK (Wire) –", "advertisement: ADVERTISEMENT",
-    "dateline: LEEDS -", "advertisement: advertisement", "credit: {credit}",
+    "advertisement: advertisement", "credit: {credit}",
   ]
 }
 
@@ -22,8 +22,9 @@ test "small print that's out of its place, or part of a paragraph, is news" {
     "It shut.\n\nBy Joe Bell\n\nIt rained.",
     "{credit}\n\nIt shut.",
     "It shut. {credit}",
-    "It shut. HOLBECK - It rained.",
-    "It went to\nNATO - Britain objected.",
+    "It shut. HOLBECK (Wire) - It rained.",
+    "It shut.\n\nHOLBECK (Wire) - It rained.",
+    "It went to\nNATO (Brussels) - Britain objected.",
     "By Joe Bell It shut.",
     "By Joe Bell’s\ncount, it rose.",
     "He saw the\nadvertisement\nJones ran.",
@@ -60,6 +61,7 @@ test "capitals are a dateline just when they have an agency or a date, and lead 
     ("None.", true),
     ("12,345 votes.", true),
     ("12,345 votes (45.2%, up 3.1 points)", true),
+    ("At least 12\nFINES - 3", true),
     ("At least 12. Crews are still searching.", true),
     ("12,345 votes\nJONES (Con) - 12,301 votes\nTurnout was low.", true),
     ("\n\nAdvertisement\n\nAt least 12.", true),
