@@ -1,6 +1,6 @@
 // An old figure that's reprinted in slightly different words isn't the latest.
 import test_tabs { BrowserTab, css }
-import ./own_samples { counts, open_with, remove_at }
+import ./own_samples { counts, open_story, open_with, remove_at }
 import ./rules/details { Details }
 import ./rules/samples { report }
 import ./views/audit { update_notes }
@@ -73,6 +73,27 @@ test "a third figure in the reprint's words is the latest" {
   expect later_notes(open_with([wire, herald, post, gazette]), [
     "Wire", "Herald", "Post", "Gazette",
   ]) == [to_60, to_60, to_60, ""]
+}
+
+test "a figure between two that she has read is an earlier version, whoever gave the last" {
+  last = derailed.replace("34 people", each("60 people, police said", "60 people"))
+  tab = open_story([derailed, herald.text, last], read: ["A", "C"])
+  expect counts(tab) == ["B reports", "1 new of 1 sentence", "1 earlier version"]
+  tab.click("B reports")
+  expect tab.texts(css(".note .before")) == ["You read: {last}"]
+  tab.click("Reading list")
+  expect tab.count(css(".step")) == 0
+}
+
+test "a later report on something else doesn't make a correction look old" {
+  north = "The northbound line will reopen at 6 on Tuesday."
+  south = "The southbound line will reopen at 9 on Tuesday."
+  tab = open_story([north, north.replace("6", "7"), south], read: ["A", "C"])
+  expect counts(tab) == ["B reports", "1 new of 1 sentence", "1 changed figure"]
+  tab.click("B reports")
+  expect tab.texts(css(".note .before")) == ["You read: {north}"]
+  tab.click("Reading list")
+  expect tab.texts(css(".step h2")) == ["B reports"]
 }
 
 // The notes in the second and third of three reports that were filed an hour apart.
