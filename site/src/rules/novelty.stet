@@ -1,6 +1,7 @@
 // Judges each sentence of an article against the articles that have been read on its story.
 import ./article { Article }
 import ./change { Change }
+import ./phrases { have_same_subject }
 import ./sentence { Sentence }
 
 // A sentence of an article that has been read. Only this file can make one, so a screen can't pass
@@ -57,6 +58,10 @@ pub fn judge(sentence: Sentence, topic: Str, reported: Str, read: [Article]) -> 
   known = on_story(topic, read)
   if first_sighting(sentence, known) is some(source) { return :repeat(source) }
   (source, how) = closest(sentence, reported, known) else return :fresh
+  if how.is_correction() and later_version(sentence, reported, known) is some((later, earlier)) {
+    return :revised(later, earlier)
+  }
+
   :revised(source, how)
 }
 
@@ -117,6 +122,30 @@ fn closest(sentence: Sentence, reported: Str, known: [read Article]) -> (Source,
   }
 
   best
+}
+
+// The last sentence that she has read which overtakes this one, and is surely about the same thing.
+// It needn't be the closest in wording, since it may name a source or say more.
+fn later_version(sentence: Sentence, reported: Str, known: [read Article]) -> (Source, Change)? {
+  claim if result is some((source, how)) {
+    how.is_superseded() and any article in known { is_in(source, article) }
+  }
+
+  var last: (Source, Change)? = none, last_reported = reported
+  for article in known {
+    if article.filed <= last_reported { continue }
+    for position, other in article.body.sentences {
+      if not have_same_subject(sentence.phrases, other.phrases) { continue }
+      if change.resemblance(sentence, other) < change.least_resemblance { continue }
+      how = change.between(other, sentence, is_earlier: true)
+      if how.is_superseded() and article.first_reported(other) > last_reported {
+        last = (Source { article: article.id, position }, how)
+        last_reported = article.first_reported(other)
+      }
+    }
+  }
+
+  last
 }
 
 // Reading more never raises any article's count of new sentences, whatever is read and in

@@ -1,6 +1,7 @@
 // A sentence, and the rule for when one repeats another.
 import ./clauses
 import ./number { Number, numbers_in }
+import ./phrases { Phrase }
 import ./sketch { Sketch }
 import ./terms { Kind, Term, Word, words_of }
 
@@ -14,6 +15,7 @@ pub type Sentence {
   pub readonly negations: List<Term>,
   pub readonly plain_words: Set<Text>,
   pub readonly sketch: Sketch,  // Of the plain words.
+  pub readonly phrases: List<Phrase>,
   wordings: List<List<Term>>,
   shortenings: List<List<Term>>,
 }
@@ -39,6 +41,7 @@ pub fn Sentence.new(text: Str) -> Sentence {
     negations: of_kind(all_terms, :negation),
     plain_words,
     sketch: Sketch(plain_words),
+    phrases: phrases.split(parts),
     wordings: clauses.wordings(parts),
     shortenings: clauses.shortenings(parts),
   }

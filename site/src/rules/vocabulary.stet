@@ -36,6 +36,37 @@ pub fn sets_scope(word: Str) -> Bool {
     | "previously"
 }
 
+// A clause that has one of these tells who said something, or who thinks it.
+pub fn is_attribution(word: Str) -> Bool {
+  word is "said" | "saying" | "according" | "told" | "wrote" | "thought" | "heard" | "swore" | "lied"
+      | "lies" | "testified" | "testifies" | "admitted"
+    or is_reporting_verb(word)
+    or is_reporting_verb(word.trim_suffix("s"))
+    or is_reporting_verb(word.trim_suffix("d"))
+    or is_reporting_verb(word.trim_suffix("ed"))
+}
+
+fn is_reporting_verb(stem: Str) -> Bool {
+  stem is "accuse" | "acknowledge" | "add" | "admit" | "allege" | "announce" | "argue" | "assert"
+    | "believe" | "cite" | "complain" | "concede" | "confirm" | "contend" | "declare" | "estimate"
+    | "explain" | "fear" | "hear" | "indicate" | "insist" | "maintain" | "note" | "predict"
+    | "quote" | "recall" | "reckon" | "report" | "reveal" | "suggest" | "suspect" | "swear" | "tell"
+    | "testify" | "think" | "warn" | "write"
+}
+
+// These may start a clause even where there's no comma.
+pub fn links_clauses(word: Str) -> Bool {
+  word is "and" | "but" | "or" | "nor" | "so" | "yet" | "which" | "who" | "whose" | "where" | "when"
+    | "while" | "as" | "because" | "although" | "though" | "despite" | "after" | "if" | "unless"
+    | "with" | "without" | "-" | "--" | "–"
+}
+
+// These only say how exact a figure is, as in "at least 12" or "an estimated 12".
+pub fn is_qualifier(word: Str) -> Bool {
+  word is "at" | "least" | "about" | "some" | "nearly" | "almost" | "over" | "more" | "fewer"
+    | "than" | "up" | "to" | "a" | "an" | "estimated" | "now"
+}
+
 pub fn is_auxiliary(word: Str) -> Bool {
   word is "is" | "are" | "was" | "were" | "has" | "have" | "had" | "do" | "does" | "did" | "will"
     | "would" | "can" | "could" | "may" | "might" | "must" | "should"
