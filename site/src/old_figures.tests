@@ -1,6 +1,6 @@
 // An old figure that's reprinted in slightly different words isn't the latest.
 import test_tabs { BrowserTab, css }
-import ./own_samples { counts, open_story, open_with, remove_at }
+import ./own_samples { counts, later_notes, open_story, open_with, remove_at }
 import ./rules/details { Details }
 import ./rules/samples { report }
 import ./views/audit { update_notes }
@@ -14,16 +14,6 @@ const herald = report("Crash", "Herald", "05 07:00", derailed.replace("34", "52"
 const post = report("Crash", "Post", "05 08:00", derailed.replace("outside", "near"))
 
 const to_52 = "Later changed | {herald.text} | Herald, 5 January 2027, 07:00"
-
-// The notes on later reports in each of these outlets' articles.
-fn later_notes(tab: BrowserTab, outlets: [Str]) -> List<Text> {
-  outlets.map(outlet => {
-    tab.click("{outlet} reports")
-    notes = update_notes(tab).join("; ")
-    tab.click("All articles")
-    notes
-  })
-}
 
 fn expect_52_to_be_the_latest(tab: BrowserTab) {
   expect later_notes(tab, ["Wire", "Herald", "Post"]) == [to_52, "", to_52]

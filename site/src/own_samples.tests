@@ -3,6 +3,7 @@ import json
 import test_tabs { BrowserTab, css, open_tab }
 import ./rules/details { Details, Field }
 import ./rules/samples { clipped, report }
+import ./views/audit { update_notes }
 
 // Opens "My articles" with these already added, at /articles/mine-0, /articles/mine-1 and so on.
 pub fn open_with(all: [Details]) -> BrowserTab {
@@ -67,4 +68,14 @@ pub fn open_story(texts: [Str], read: [Str] = []) -> BrowserTab {
 
   for outlet in read { tab.click("Mark read: {outlet} reports") }
   tab
+}
+
+// The notes on later reports in each of these outlets' articles.
+pub fn later_notes(tab: BrowserTab, outlets: [Str]) -> List<Text> {
+  outlets.map(outlet => {
+    tab.click("{outlet} reports")
+    notes = update_notes(tab).join("; ")
+    tab.click("All articles")
+    notes
+  })
 }
