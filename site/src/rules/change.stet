@@ -1,7 +1,8 @@
 // How a sentence differs from a similar one. This only labels sentences that are being shown, and
 // has no say in what's hidden.
-import ./number { are_same }
+import ./number { Number, are_same }
 import ./sentence { Sentence }
+import ./toll { Toll }
 
 pub type Change = figure | negation | wording | earlier_figure | earlier_negation
 
@@ -20,6 +21,7 @@ pub fn resemblance(a: Sentence, b: Sentence) -> Int {
   if total == 0 { return 0 }
   most_shared = a.plain_words.size - a.sketch.surely_missing_from(b.sketch)
   if 200 * most_shared < least_resemblance * total { return 0 }
+  if give_different_tolls(a, b) { return 0 }
   var shared = 0
   for word in a.plain_words {
     if b.plain_words.has(word) { shared += 1 }
@@ -28,14 +30,38 @@ pub fn resemblance(a: Sentence, b: Sentence) -> Int {
   if 200 * shared < least_resemblance * total { 0 } else { 200 * shared / total }
 }
 
+// With no figure or negation, "The driver was killed" is still like "The driver was hurt".
+fn give_different_tolls(a: Sentence, b: Sentence) -> Bool {
+  not toll.may_be_same(a.tolls, b.tolls)
+    and (a.terms.any(term => term.is_fact()) or b.terms.any(term => term.is_fact()))
+}
+
 // `is_earlier` says that `sentence` was first reported before the one that she has seen.
 pub fn between(seen: Sentence, sentence: Sentence, is_earlier: Bool = false) -> Change {
-  if seen.negations.size != sentence.negations.size {
+  if differ(seen, sentence, tolls => negations_on(seen, tolls) != negations_on(sentence, tolls)) {
     return if is_earlier { :earlier_negation } else { :negation }
   }
 
-  if not has_changed_figure(seen, sentence) { return :wording }
+  if not differ(seen, sentence, tolls => has_changed_figure(seen, sentence, tolls)) {
+    return :wording
+  }
+
   if is_earlier { :earlier_figure } else { :figure }
+}
+
+// Sentences that both name tolls are compared on each that they share, leaving the others aside.
+// Any other two are compared whole, which `differ_on` does if it's given no toll.
+fn differ(a: Sentence, b: Sentence, differ_on: fn([Toll]) -> Bool) -> Bool {
+  if a.tolls.is_empty() or b.tolls.is_empty() { return differ_on([]) }
+  a.tolls.any(it => b.tolls.has(it) and differ_on([it]))
+}
+
+fn negations_on(sentence: Sentence, tolls: [Toll]) -> Int {
+  sentence.phrases.sum(it => if toll.may_be_same(it.tolls, tolls) { it.negations } else { 0 })
+}
+
+fn numbers_on(sentence: Sentence, tolls: [Toll]) -> List<Number> {
+  sentence.numbers.filter(it => toll.may_be_same(it.tolls, tolls))
 }
 
 // Whether two sentences are about the same thing, and differ in just the way that `how` says.
@@ -44,8 +70,8 @@ pub fn is_close(a: Sentence, b: Sentence, how: Change) -> Bool {
 }
 
 // A figure that's only added or cut is a detail, and not a correction.
-fn has_changed_figure(seen: Sentence, sentence: Sentence) -> Bool {
-  (before, after) = (seen.numbers, sentence.numbers)
+fn has_changed_figure(seen: Sentence, sentence: Sentence, tolls: [Toll]) -> Bool {
+  (before, after) = (numbers_on(seen, tolls), numbers_on(sentence, tolls))
   if before.size == after.size { return not are_same(before, after) }
   before.any(number => not number.is_among(after))
     and after.any(number => not number.is_among(before))

@@ -2,20 +2,33 @@
 // Only labels, notes and dates go by this, so it can part more freely than clauses.stet.
 import ./clauses { Clause }
 import ./terms { Term }
+import ./toll { Toll }
 import ./vocabulary
 
 pub data Phrase {
+  end: Int,  // The position in the sentence after its last term.
   // What it's about: its plain words, apart from any that only link it or qualify a figure.
   words: List<Text>,
+  tolls: List<Toll>,
+  negations: Int,
   // Whether it only says who said what came before it.
   is_source: Bool,
 }
 
 pub fn split(parts: [Clause]) -> List<Phrase> {
-  all = runs(parts)
-  List.filled_by(all.size, i => {
-    Phrase { words: words_in(all[i]), is_source: i > 0 and names_a_source(all[i]) }
-  })
+  var found = List<Phrase>(), end = 0
+  for i, run in runs(parts) {
+    end += run.size
+    found.push(Phrase {
+      end,
+      words: run.filter(is_telling).map(term => term.text),
+      tolls: toll.named_in(run),
+      negations: run.count(term => term.kind == :negation),
+      is_source: i > 0 and names_a_source(run),
+    })
+  }
+
+  found
 }
 
 // A phrase starts with each clause, at a word such as "and" or "which", and after "Police said".
@@ -48,8 +61,6 @@ fn is_telling(term: Term) -> Bool {
     and not vocabulary.links_clauses(term.text)
     and not vocabulary.is_qualifier(term.text)
 }
-
-fn words_in(run: [Term]) -> List<Text> { run.filter(is_telling).map(term => term.text) }
 
 fn names_a_source(run: [Term]) -> Bool {
   not run.any(term => term.is_fact())

@@ -4,6 +4,7 @@ import ./number { Number, numbers_in }
 import ./phrases { Phrase }
 import ./sketch { Sketch }
 import ./terms { Kind, Term, Word, words_of }
+import ./toll { Toll }
 
 pub type Sentence {
   pub readonly text: Text,
@@ -16,6 +17,7 @@ pub type Sentence {
   pub readonly plain_words: Set<Text>,
   pub readonly sketch: Sketch,  // Of the plain words.
   pub readonly phrases: List<Phrase>,
+  pub readonly tolls: List<Toll>,
   wordings: List<List<Term>>,
   shortenings: List<List<Term>>,
 }
@@ -31,17 +33,19 @@ pub fn Sentence.new(text: Str) -> Sentence {
   words = words_of(text)
   all_terms = words.flat_map(word => word.terms)
   parts = clauses.split(words)
+  all_phrases = phrases.split(parts)
   plain_words = Set.of(of_kind(all_terms, :word).map(term => term.text))
   Sentence {
     text,
     words,
     terms: all_terms,
     figures: of_kind(all_terms, :figure),
-    numbers: numbers_in(all_terms),
+    numbers: numbers_in(all_terms, all_phrases),
     negations: of_kind(all_terms, :negation),
     plain_words,
     sketch: Sketch(plain_words),
-    phrases: phrases.split(parts),
+    phrases: all_phrases,
+    tolls: toll.named_in(all_terms),
     wordings: clauses.wordings(parts),
     shortenings: clauses.shortenings(parts),
   }

@@ -1,0 +1,32 @@
+// The counts of people that a report may give. They're worded alike, but one doesn't change
+// another.
+import ./terms { Term }
+
+pub type Toll = killed | injured | missing | arrested
+
+// The tolls that these terms speak of, once each.
+pub fn named_in(terms: [Term]) -> List<Toll> {
+  var found = List<Toll>()
+  for term in terms {
+    if named_by(term.text) is some(toll) and not found.has(toll) { found.push(toll) }
+  }
+
+  found
+}
+
+fn named_by(word: Str) -> Toll? {
+  match word {
+    "kill" | "kills" | "killed" | "killing" | "die" | "dies" | "died" | "dead" => :killed
+    "death" | "deaths" | "fatality" | "fatalities" => :killed
+    "injure" | "injures" | "injured" | "injuring" | "injury" | "injuries" => :injured
+    "hurt" | "hurts" | "hurting" | "wounds" | "wounded" | "wounding" => :injured
+    "missing" | "unaccounted" => :missing
+    "arrest" | "arrests" | "arrested" | "arresting" | "detained" | "detaining" => :arrested
+    else => none
+  }
+}
+
+// Words that name no toll may be about any, since they may use a word that isn't known here.
+pub fn may_be_same(a: [Toll], b: [Toll]) -> Bool {
+  a.is_empty() or b.is_empty() or a.any(toll => b.has(toll))
+}
