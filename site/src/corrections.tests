@@ -33,3 +33,30 @@ test "the injured are still changed in other words, or beside the killed" {
     each("Police said 15 people were hurt.", "Police said 15 people were injured and 2 killed.")
   expect later_notes(open_story([injured, text]), ["A"]) == [changed_to(text)]
 }
+
+const unsafe = "The tap water in Holbeck is not safe to drink."
+const unusable = "The tap water in Holbeck is not safe to drink and should not be used."
+const charged = "The driver has been charged with manslaughter."
+
+test "a report that agrees and says more is new, and reverses nothing" {
+  (first, second) = each(
+    (unsafe, unusable),
+    (unusable, unsafe),
+    (charged, "The driver has been charged with manslaughter, which he denies."),
+  )
+  tab = open_story([first, second])
+  expect later_notes(tab, ["A", "B"]) == ["", ""]
+  tab.click("Mark read: A reports")
+  expect counts(tab) == ["B reports", "1 new of 1 sentence"]
+}
+
+test "a negation of what was said still reverses it" {
+  (first, second) = each(
+    ("The tap water in Holbeck is safe to drink.", unusable),
+    ("The bridge is safe.", "It is not true that the bridge is safe."),
+  )
+  tab = open_story([first, second])
+  expect later_notes(tab, ["A"]) == ["Later reversed | {second} | B, 5 January 2027, 01:00"]
+  tab.click("Mark read: A reports")
+  expect counts(tab) == ["B reports", "1 new of 1 sentence", "1 reversal"]
+}
