@@ -1,6 +1,7 @@
 // How a sentence differs from a similar one. This only labels sentences that are being shown, and
 // has no say in what's hidden.
 import ./number { Number, are_same }
+import ./phrases { without_extras }
 import ./sentence { Sentence }
 import ./toll { Toll }
 
@@ -38,7 +39,7 @@ fn give_different_tolls(a: Sentence, b: Sentence) -> Bool {
 
 // `is_earlier` says that `sentence` was first reported before the one that she has seen.
 pub fn between(seen: Sentence, sentence: Sentence, is_earlier: Bool = false) -> Change {
-  if differ(seen, sentence, tolls => negations_on(seen, tolls) != negations_on(sentence, tolls)) {
+  if differ(seen, sentence, tolls => is_reversed(seen, sentence, tolls)) {
     return if is_earlier { :earlier_negation } else { :negation }
   }
 
@@ -56,8 +57,15 @@ fn differ(a: Sentence, b: Sentence, differ_on: fn([Toll]) -> Bool) -> Bool {
   a.tolls.any(it => b.tolls.has(it) and differ_on([it]))
 }
 
-fn negations_on(sentence: Sentence, tolls: [Toll]) -> Int {
-  sentence.phrases.sum(it => if toll.may_be_same(it.tolls, tolls) { it.negations } else { 0 })
+fn is_reversed(seen: Sentence, sentence: Sentence, tolls: [Toll]) -> Bool {
+  negations_on(seen, tolls, sentence) != negations_on(sentence, tolls, seen)
+}
+
+// A negation in an extra clause at the end is about something that `other` doesn't say.
+fn negations_on(sentence: Sentence, tolls: [Toll], other: Sentence) -> Int {
+  if sentence.negations.is_empty() { return 0 }
+  without_extras(sentence.phrases, other.phrases)
+    .sum(it => if toll.may_be_same(it.tolls, tolls) { it.negations } else { 0 })
 }
 
 fn numbers_on(sentence: Sentence, tolls: [Toll]) -> List<Number> {

@@ -74,3 +74,24 @@ pub fn have_same_subject(a: [Phrase], b: [Phrase]) -> Bool { are_among(a, b) or 
 fn are_among(own: [Phrase], others: [Phrase]) -> Bool {
   own.all(phrase => phrase.is_source or others.any(it => it.words == phrase.words))
 }
+
+// A sentence's phrases, without any at its end that speak of nothing more that `others` do. So
+// "and should not be used" is left out, unless the other sentence says whether it should be used.
+pub fn without_extras(own: [Phrase], others: [Phrase]) -> [Phrase] {
+  for i in reverse 1..own.size {
+    if not own[i].is_source and has_more_in_common(own[i], own[..i], others) { return own[..=i] }
+  }
+
+  own[..min(own.size, 1)]
+}
+
+// Whether a phrase has a word or a toll that's in `others`, and isn't in the phrases before it.
+fn has_more_in_common(phrase: Phrase, before: [Phrase], others: [Phrase]) -> Bool {
+  phrase.words.any(word => {
+    not vocabulary.is_auxiliary(word) and has_word(others, word) and not has_word(before, word)
+  }) or phrase.tolls.any(it => has_toll(others, it) and not has_toll(before, it))
+}
+
+fn has_word(all: [Phrase], word: Text) -> Bool { all.any(phrase => phrase.words.has(word)) }
+
+fn has_toll(all: [Phrase], named: Toll) -> Bool { all.any(phrase => phrase.tolls.has(named)) }
