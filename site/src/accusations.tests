@@ -1,0 +1,20 @@
+// What someone says isn't the same as a fact.
+import test_tabs
+import ./own_samples { counts, open_story }
+
+with test_tabs
+
+test "the fact is new after the accusation" {
+  seen = each("The mayor, critics say, took a bribe.", "The mayor took a bribe, his rival said.")
+  tab = open_story([seen, "The mayor took a bribe."], read: ["A"])
+  expect counts(tab) == ["B reports", "1 new of 1 sentence"]
+}
+
+test "another aside can still be cut, and a source can still be moved" {
+  (seen, text) = each(
+    ("The mayor, Tobias Wren, has called a meeting.", "The mayor has called a meeting."),
+    ("The line is closed, police said.", "Police said the line is closed."),
+  )
+  tab = open_story([seen, text], read: ["A"])
+  expect counts(tab) == [] and tab.is_visible("1 article with nothing to add")
+}
