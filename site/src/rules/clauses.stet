@@ -25,6 +25,13 @@ pub spec fn is_cut_from(wording: [Term], terms: [Term]) -> Bool {
   }
 }
 
+// Whether `wording` still has each word of `terms` that tells who said something.
+pub spec fn keeps_attributions(wording: [Term], terms: [Term]) -> Bool {
+  every term in terms {
+    if vocabulary.is_attribution(term.text) { wording.has(term) }
+  }
+}
+
 spec fn terms_in(parts: [Clause]) -> [Term] { parts.flat_map(part => part.terms) }
 
 pub fn split(words: [Word]) -> List<Clause> {
@@ -76,6 +83,7 @@ fn is_plain(part: Clause) -> Bool { part.terms.all(term => term.kind == :word) }
 pub fn shortenings(parts: [Clause]) -> List<List<Term>> {
   claim every wording in result { is_cut_from(wording, terms_in(parts)) }
   claim if terms_in(parts).any(term => term.is_fact()) { result.is_empty() }
+  claim every wording in result { keeps_attributions(wording, terms_in(parts)) }
 
   if joined(parts).any(term => term.is_fact()) { return [] }
   if parts.size > most_clauses_to_shorten or parts.any(part => part.has_break) { return [] }

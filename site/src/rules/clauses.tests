@@ -102,6 +102,47 @@ test "no clause is cut beside a figure or a negation, whatever it says and where
   }
 }
 
+test "a clause that tells who said something is never cut, wherever it stands, but can be moved" {
+  sources: List<Text> = [
+    "critics say",
+    "his rival said",
+    "says Jones",
+    "the police stated",
+    "according to Jones",
+    "Jones told us",
+    "prosecutors allege",
+    "it is alleged",
+    "Jones claims",
+    "some believe",
+    "she insisted",
+    "Jones wrote",
+    "the paper reports",
+    "a witness testified",
+    "the jury heard",
+    "it is thought",
+    "critics argue",
+    "Jones suggested",
+    "he admitted",
+    "he lied",
+    "as Jones put it",
+    "in her view",
+    "it is rumoured",
+    "we understand",
+    "Jones added",
+    "a source confirmed",
+  ]
+  source = sources[each(0..sources.size)]
+  (subject, rest) = ("the mayor of Holbeck", "took a large bribe from builders")
+  seen = each(
+    "{source}, {subject} {rest}",
+    "{subject}, {source}, {rest}",
+    "{subject} — {source} — {rest}",
+    "{subject} {rest}, {source}",
+  )
+  expect are_both_shown("{subject} {rest}", seen)
+  expect is_hidden("{source}, {subject} {rest}", "{subject} {rest}, {source}")
+}
+
 test "a hedge after a cut needs the sentence to pick up with its verb" {
   expect is_hidden("The old road bridge may close.", "The old road bridge, a landmark, may close.")
   start = "Police in the town have arrested John Smith"

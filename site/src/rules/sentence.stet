@@ -28,6 +28,7 @@ pub type Sentence {
   claim every wording in @wordings { is_permutation(wording, @terms) }
   claim every wording in @shortenings { clauses.is_cut_from(wording, @terms) }
   claim if @terms.any(term => term.is_fact()) { @shortenings.is_empty() }
+  claim every wording in @shortenings { clauses.keeps_attributions(wording, @terms) }
 
 pub fn Sentence.new(text: Str) -> Sentence {
   words = words_of(text)
@@ -78,6 +79,9 @@ pub fn Sentence.repeats(self, seen: Sentence) -> Bool {
   claim if result and @terms.any(term => term.kind is :figure | :negation) {
     is_permutation(@terms, seen.terms)
   }
+
+  // What she read as someone's word doesn't pass for the fact.
+  claim if result { clauses.keeps_attributions(@terms, seen.terms) }
 
   // The words are in the same order, apart from a run moved between the ends or an aside that's
   // cut.
