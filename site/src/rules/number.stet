@@ -3,8 +3,8 @@ import ./phrases { Phrase }
 import ./terms { Term }
 import ./toll { Toll }
 
-// `before` and `after` are the words on each side of it, where there are any. `tolls` are those that
-// its phrase names.
+// `before` and `after` are the words on each side of it, where there are any. `tolls` are those
+// that its phrase names.
 pub data Number { text: Text, before: Text?, after: Text?, tolls: List<Toll> }
 
 // Figures that stand side by side make one number, as in "two hundred". `parts` have to be the
@@ -15,7 +15,12 @@ pub fn numbers_in(terms: [Term], parts: [Phrase]) -> List<Number> {
     if term.kind != :figure { continue }
     if i == 0 or terms[i - 1].kind != :figure {
       tolls = parts[parts.partition_point(it => it.end <= i)].tolls
-      found.push(Number { text: "", before: terms.get(i - 1).map(it => it.text), after: none, tolls })
+      found.push(Number {
+        text: "",
+        before: terms.get(i - 1).map(it => it.text),
+        after: none,
+        tolls,
+      })
     }
 
     edit number = found[found.size - 1]

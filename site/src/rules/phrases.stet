@@ -64,7 +64,8 @@ fn is_telling(term: Term) -> Bool {
 
 fn names_a_source(run: [Term]) -> Bool {
   not run.any(term => term.is_fact())
-    and (vocabulary.is_attribution(run[0].text) or vocabulary.is_attribution(run[run.size - 1].text))
+    and (vocabulary.is_attribution(run[0].text)
+      or vocabulary.is_attribution(run[run.size - 1].text))
 }
 
 // Whether two sentences have the same phrases, whatever their figures and negations, or one just
