@@ -93,6 +93,7 @@ pub fn shortenings(parts: [Clause]) -> List<List<Term>> {
     is_aside = 2 * part.terms.size < size
       and is_plain(part)
       and not part.terms.any(term => vocabulary.is_proviso(term.text))
+      and not part.terms.any(term => vocabulary.is_attribution(term.text))
       and not (part.terms.first() is some(term) and vocabulary.sets_scope(term.text))
       and can_follow_a_cut(parts[i + 1..])
     if is_aside { found.append(wordings_without(parts, i)) }

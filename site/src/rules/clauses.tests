@@ -98,7 +98,7 @@ test "no clause is cut beside a figure or a negation, whatever it says and where
   for rest in facts + ["is closed to traffic"] {
     is_repeat =
       is_hidden("the old road bridge {rest}", frame.replace("ASIDE", aside).replace("_", rest))
-    expect is_repeat == not facts.has(rest)
+    expect is_repeat == (not facts.has(rest) and aside != "police said")
   }
 }
 

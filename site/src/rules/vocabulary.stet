@@ -36,10 +36,11 @@ pub fn sets_scope(word: Str) -> Bool {
     | "previously"
 }
 
-// A clause that has one of these tells who said something, or who thinks it.
+// A clause that has one of these tells who said something, or who thinks it. It isn't an aside
+// either, since "He took a bribe" says more than "He took a bribe, critics say".
 pub fn is_attribution(word: Str) -> Bool {
-  word is "said" | "saying" | "according" | "told" | "wrote" | "thought" | "heard" | "swore" | "lied"
-      | "lies" | "testified" | "testifies" | "admitted"
+  word is "said" | "saying" | "according" | "told" | "wrote" | "thought" | "heard" | "swore"
+      | "lied" | "lies" | "testified" | "testifies" | "admitted" | "understood"
     or is_reporting_verb(word)
     or is_reporting_verb(word.trim_suffix("s"))
     or is_reporting_verb(word.trim_suffix("d"))
@@ -49,9 +50,9 @@ pub fn is_attribution(word: Str) -> Bool {
 fn is_reporting_verb(stem: Str) -> Bool {
   stem is "accuse" | "acknowledge" | "add" | "admit" | "allege" | "announce" | "argue" | "assert"
     | "believe" | "cite" | "complain" | "concede" | "confirm" | "contend" | "declare" | "estimate"
-    | "explain" | "fear" | "hear" | "indicate" | "insist" | "maintain" | "note" | "predict"
-    | "quote" | "recall" | "reckon" | "report" | "reveal" | "suggest" | "suspect" | "swear" | "tell"
-    | "testify" | "think" | "warn" | "write"
+    | "explain" | "fear" | "hear" | "indicate" | "insist" | "maintain" | "note" | "predict" | "put"
+    | "quote" | "recall" | "reckon" | "report" | "reveal" | "rumor" | "rumour" | "suggest"
+    | "suspect" | "swear" | "tell" | "testify" | "think" | "understand" | "warn" | "write"
 }
 
 // These may start a clause even where there's no comma.
@@ -72,7 +73,8 @@ pub fn is_auxiliary(word: Str) -> Bool {
     | "would" | "can" | "could" | "may" | "might" | "must" | "should"
 }
 
-// "Said" is left out, since "At least 12, police said" is no more a full sentence than "At least 12".
+// "Said" is left out, since "At least 12, police said" is no more a full sentence than "At least
+// 12".
 pub fn is_past_tense(word: Str) -> Bool {
   word.ends_with("ed")
     or word is "beat" | "began" | "bought" | "broke" | "came" | "caught" | "cost" | "cut" | "fell"
