@@ -61,11 +61,12 @@ fn is_reversed(seen: Sentence, sentence: Sentence, tolls: [Toll]) -> Bool {
   negations_on(seen, tolls, sentence) != negations_on(sentence, tolls, seen)
 }
 
-// A negation in an extra clause at the end is about something that `other` doesn't say.
-fn negations_on(sentence: Sentence, tolls: [Toll], other: Sentence) -> Int {
+// A negation in an extra clause at the end is about something that `other` doesn't say. The sum is
+// wide so that the claims on labels needn't allow for an overflow.
+fn negations_on(sentence: Sentence, tolls: [Toll], other: Sentence) -> i128 {
   if sentence.negations.is_empty() { return 0 }
   without_extras(sentence.phrases, other.phrases)
-    .sum(it => if toll.may_be_same(it.tolls, tolls) { it.negations } else { 0 })
+    .sum(it => if toll.may_be_same(it.tolls, tolls) { i128(it.negations) } else { 0 })
 }
 
 fn numbers_on(sentence: Sentence, tolls: [Toll]) -> List<Number> {

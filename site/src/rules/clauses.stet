@@ -111,7 +111,9 @@ fn can_follow_a_cut(rest: [Clause]) -> Bool {
 fn wordings_without(parts: [Clause], aside: Int) -> List<List<Term>> {
   require 0 <= aside < parts.size
   proved require is_plain(parts[aside]) and 2 * parts[aside].terms.size < terms_in(parts).size
+  proved require not parts[aside].terms.any(term => vocabulary.is_attribution(term.text))
   claim every wording in result { is_cut_from(wording, terms_in(parts)) }
+  claim every wording in result { keeps_attributions(wording, terms_in(parts)) }
 
   rest = parts[..aside] + parts[aside + 1..]
   spec terms = terms_in(parts)

@@ -17,20 +17,27 @@ pub fn Piece.has_news(self) -> Bool { @kind == :news and not @text.is_blank() }
 
 spec fn joined(all: [Piece]) -> [u8] { all.flat_map(piece => piece.text.bytes) }
 
+spec fn leads_come_first(all: [Piece]) -> Bool {
+  every i, piece in all {
+    if piece.kind is :dateline | :byline {
+      every before in 0..i { not all[before].has_news() }
+    }
+  }
+}
+
 pub fn pieces(text: Str) -> List<Piece> {
   // Nothing is lost, changed or moved.
   claim joined(result) == text.bytes
 
   // Once the news has begun, none of it is set aside as a dateline or a byline.
-  claim every i, piece in result {
-    if piece.kind is :dateline | :byline { result[..i].all(it => not it.has_news()) }
-  }
+  claim leads_come_first(result)
 
   found = before_credits(text)
   last_news = found.find_last_where(piece => piece.has_news() and not is_credit(piece.text))
   var all = List<Piece>()
   for i, piece in found {
     invariant joined(all) == joined(found[..i])
+    invariant all.size == i and every at in 0..i { all[at] == found[at] or all[at].kind == :credit }
 
     is_after_news = i > (last_news else -1)
     all.push(
@@ -44,15 +51,18 @@ pub fn pieces(text: Str) -> List<Piece> {
 // The pieces, with any credits still taken for news.
 fn before_credits(text: Str) -> List<Piece> {
   claim joined(result) == text.bytes
+  claim leads_come_first(result)
 
   all = paragraphs(text)
   var found = List<Piece>(), is_first = true
   for i, paragraph in all {
     invariant joined(found) == all[..i].flat_map(it => it.bytes)
+    invariant leads_come_first(found) and is_first == found.all(it => not it.has_news())
 
     var rest = paragraph
     while not rest.is_empty() {
       invariant joined(found) + rest.bytes == all[..i].flat_map(it => it.bytes) + paragraph.bytes
+      invariant leads_come_first(found) and is_first == found.all(it => not it.has_news())
 
       piece = first_piece(rest, is_first, all[i + 1..])
       if piece.has_news() { is_first = false }
@@ -82,6 +92,7 @@ pub fn news_in(all: [Piece]) -> Text {
 fn first_piece(paragraph: Str, is_first: Bool, below: [Str]) -> Piece {
   claim result.text.size <= paragraph.size
     and result.text.bytes == paragraph.bytes[..result.text.size]
+  claim if result.kind is :dateline | :byline { is_first }
 
   for text in [paragraph, heading(paragraph)] {
     if is_advertisement(text) { return Piece { kind: :advertisement, text } }
