@@ -1,7 +1,7 @@
 // How a sentence differs from a similar one. This only labels sentences that are being shown, and
 // has no say in what's hidden.
 import ./number { Number, are_same }
-import ./phrases { without_extras }
+import ./phrases
 import ./sentence { Sentence }
 import ./toll { Toll }
 
@@ -61,26 +61,29 @@ fn is_reversed(seen: Sentence, sentence: Sentence, tolls: [Toll]) -> Bool {
   negations_on(seen, tolls, sentence) != negations_on(sentence, tolls, seen)
 }
 
-// A negation in an extra clause at the end is about something that `other` doesn't say. The sum is
-// wide so that the claims on labels needn't allow for an overflow.
-fn negations_on(sentence: Sentence, tolls: [Toll], other: Sentence) -> i128 {
-  if sentence.negations.is_empty() { return 0 }
-  without_extras(sentence.phrases, other.phrases)
-    .sum(it => if toll.may_be_same(it.tolls, tolls) { i128(it.negations) } else { 0 })
+// A negation in an extra clause at the end is about something that `other` doesn't say.
+fn negations_on(sentence: Sentence, tolls: [Toll], other: Sentence) -> Int {
+  if sentence.denials.is_empty() { return 0 }
+  end = phrases.start_of_extras(sentence.phrases, other.plain_words, other.tolls)
+  sentence.denials.count(it => it.position < end and toll.may_be_same(it.tolls, tolls))
+}
+
+// Whether two sentences are about the same thing, and differ in just the way that `how` says.
+pub fn is_close(a: Sentence, b: Sentence, how: Change) -> Bool {
+  resemblance(a, b) >= least_resemblance and between(a, b) == how
+}
+
+fn has_changed_figure(seen: Sentence, sentence: Sentence, tolls: [Toll]) -> Bool {
+  if tolls.is_empty() { return has_changed_number(seen.numbers, sentence.numbers) }
+  has_changed_number(numbers_on(seen, tolls), numbers_on(sentence, tolls))
 }
 
 fn numbers_on(sentence: Sentence, tolls: [Toll]) -> List<Number> {
   sentence.numbers.filter(it => toll.may_be_same(it.tolls, tolls))
 }
 
-// Whether two sentences are about the same thing, and differ in just the way that `how` says.
-pub fn is_close(a: Sentence, b: Sentence, how: Change) -> Bool {
-  between(a, b) == how and resemblance(a, b) >= least_resemblance
-}
-
 // A figure that's only added or cut is a detail, and not a correction.
-fn has_changed_figure(seen: Sentence, sentence: Sentence, tolls: [Toll]) -> Bool {
-  (before, after) = (numbers_on(seen, tolls), numbers_on(sentence, tolls))
+fn has_changed_number(before: [Number], after: [Number]) -> Bool {
   if before.size == after.size { return not are_same(before, after) }
   before.any(number => not number.is_among(after))
     and after.any(number => not number.is_among(before))

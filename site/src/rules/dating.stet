@@ -90,9 +90,9 @@ fn Figure.was_changed(edit self, versions: [Version]) -> Bool {
     own = versions[@version]
     other = versions[@compared]
     @is_changed = not @number.is_kept_by(other.sentence.numbers)
-      and other.sentence.numbers.any(it => it.may_count_same(@number))
       and other.reported > own.reported
       and change.is_close(own.sentence, other.sentence, :figure)
+      and other.sentence.numbers.any(it => it.may_count_same(@number))
     @compared += 1
   }
 

@@ -14,12 +14,11 @@ pub fn numbers_in(terms: [Term], parts: [Phrase]) -> List<Number> {
   for i, term in terms {
     if term.kind != :figure { continue }
     if i == 0 or terms[i - 1].kind != :figure {
-      tolls = parts[parts.partition_point(it => it.end <= i)].tolls
       found.push(Number {
         text: "",
         before: terms.get(i - 1).map(it => it.text),
         after: none,
-        tolls,
+        tolls: phrases.tolls_at(parts, i),
       })
     }
 

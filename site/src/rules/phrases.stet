@@ -10,22 +10,26 @@ pub data Phrase {
   // What it's about: its plain words, apart from any that only link it or qualify a figure.
   words: List<Text>,
   tolls: List<Toll>,
-  negations: Int,
+  // Those of each that no earlier phrase has, leaving out words such as "is".
+  new_words: List<Text>,
+  new_tolls: List<Toll>,
   // Whether it only says who said what came before it.
   is_source: Bool,
 }
 
 pub fn split(parts: [Clause]) -> List<Phrase> {
-  var found = List<Phrase>(), end = 0
+  var found = List<Phrase>(), end = 0, earlier_words = Set<Text>(), earlier_tolls = List<Toll>()
   for i, run in runs(parts) {
     end += run.size
-    found.push(Phrase {
-      end,
-      words: run.filter(is_telling).map(term => term.text),
-      tolls: toll.named_in(run),
-      negations: run.count(term => term.kind == :negation),
-      is_source: i > 0 and names_a_source(run),
-    })
+    words = run.filter(is_telling).map(term => term.text)
+    tolls = toll.named_in(run)
+    new_words =
+      words.filter(word => not earlier_words.has(word) and not vocabulary.is_auxiliary(word))
+    new_tolls = tolls.filter(it => not earlier_tolls.has(it))
+    for word in new_words { earlier_words.add(word) }
+    earlier_tolls.extend(new_tolls)
+    is_source = i > 0 and names_a_source(run)
+    found.push(Phrase { end, words, tolls, new_words, new_tolls, is_source })
   }
 
   found
@@ -76,23 +80,35 @@ fn are_among(own: [Phrase], others: [Phrase]) -> Bool {
   own.all(phrase => phrase.is_source or others.any(it => it.words == phrase.words))
 }
 
-// A sentence's phrases, without any at its end that speak of nothing more that `others` do. So
-// "and should not be used" is left out, unless the other sentence says whether it should be used.
-pub fn without_extras(own: [Phrase], others: [Phrase]) -> [Phrase] {
-  for i in reverse 1..own.size {
-    if not own[i].is_source and has_more_in_common(own[i], own[..i], others) { return own[..=i] }
+// The position where any extra phrases begin, at the end of a sentence. They bring in none of the
+// other sentence's `words` or `tolls`. So "and should not be used" is extra, unless the other says
+// whether it should be used. The first phrase never is.
+pub fn start_of_extras(own: [Phrase], words: Set<Text>, tolls: [Toll]) -> Int {
+  for i, phrase in reverse own {
+    is_shared =
+      phrase.new_words.any(it => words.has(it)) or phrase.new_tolls.any(it => tolls.has(it))
+    if i == 0 or (is_shared and not phrase.is_source) { return phrase.end }
   }
 
-  own[..min(own.size, 1)]
+  0
 }
 
-// Whether a phrase has a word or a toll that's in `others`, and isn't in the phrases before it.
-fn has_more_in_common(phrase: Phrase, before: [Phrase], others: [Phrase]) -> Bool {
-  phrase.words.any(word => {
-    not vocabulary.is_auxiliary(word) and has_word(others, word) and not has_word(before, word)
-  }) or phrase.tolls.any(it => has_toll(others, it) and not has_toll(before, it))
+// The tolls of the phrase that has the term at `position`.
+pub fn tolls_at(all: [Phrase], position: Int) -> [Toll] {
+  all[all.partition_point(it => it.end <= position)].tolls
 }
 
-fn has_word(all: [Phrase], word: Text) -> Bool { all.any(phrase => phrase.words.has(word)) }
+// Where a negation stands in its sentence, and the tolls that its phrase names.
+pub data Denial { position: Int, tolls: List<Toll> }
 
-fn has_toll(all: [Phrase], named: Toll) -> Bool { all.any(phrase => phrase.tolls.has(named)) }
+// `all` have to be the phrases of `terms`.
+pub fn denials_in(terms: [Term], all: [Phrase]) -> List<Denial> {
+  var found = List<Denial>()
+  for position, term in terms {
+    if term.kind == :negation {
+      found.push(Denial { position, tolls: tolls_at(all, position) })
+    }
+  }
+
+  found
+}

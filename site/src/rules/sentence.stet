@@ -1,7 +1,7 @@
 // A sentence, and the rule for when one repeats another.
 import ./clauses
 import ./number { Number, numbers_in }
-import ./phrases { Phrase }
+import ./phrases { Denial, Phrase }
 import ./sketch { Sketch }
 import ./terms { Kind, Term, Word, words_of }
 import ./toll { Toll }
@@ -17,6 +17,7 @@ pub type Sentence {
   pub readonly plain_words: Set<Text>,
   pub readonly sketch: Sketch,  // Of the plain words.
   pub readonly phrases: List<Phrase>,
+  pub readonly denials: List<Denial>,
   pub readonly tolls: List<Toll>,
   wordings: List<List<Term>>,
   shortenings: List<List<Term>>,
@@ -46,6 +47,7 @@ pub fn Sentence.new(text: Str) -> Sentence {
     plain_words,
     sketch: Sketch(plain_words),
     phrases: all_phrases,
+    denials: phrases.denials_in(all_terms, all_phrases),
     tolls: toll.named_in(all_terms),
     wordings: clauses.wordings(parts),
     shortenings: clauses.shortenings(parts),
