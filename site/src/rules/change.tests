@@ -98,6 +98,7 @@ test "a statement is reversed just when it's negated itself, whatever is added a
 test "a negation in a last clause that both sentences have is a reversal" {
   (before, after) = each(
     ("It is open, and it is safe.", "It is open, and it is not safe."),
+    ("It was open on Monday and is open now.", "It was open on Monday and is not open now."),
     ("He was released with a charge.", "He was released without a charge."),
     ("Buses on Sunday — 12.", "Buses on Sunday — none."),
     ("Bridge open to cars: yes.", "Bridge open to cars: no."),

@@ -80,13 +80,14 @@ fn are_among(own: [Phrase], others: [Phrase]) -> Bool {
   own.all(phrase => phrase.is_source or others.any(it => it.words == phrase.words))
 }
 
-// The position where any extra phrases begin, at the end of a sentence. They bring in none of the
-// other sentence's `words` or `tolls`. So "and should not be used" is extra, unless the other says
-// whether it should be used. The first phrase never is.
+// The position where any extra phrases begin, at the end of a sentence. They speak of nothing more
+// that the other sentence does, by its `words` and `tolls`. So "and should not be used" is extra,
+// unless the other says whether it should be used. The first phrase never is.
 pub fn start_of_extras(own: [Phrase], words: Set<Text>, tolls: [Toll]) -> Int {
   for i, phrase in reverse own {
-    is_shared =
-      phrase.new_words.any(it => words.has(it)) or phrase.new_tolls.any(it => tolls.has(it))
+    is_shared = phrase.new_words.any(it => words.has(it))
+      or phrase.new_tolls.any(it => tolls.has(it))
+      or phrase.words.all(it => words.has(it))
     if i == 0 or (is_shared and not phrase.is_source) { return phrase.end }
   }
 
