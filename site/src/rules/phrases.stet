@@ -35,17 +35,23 @@ pub fn split(parts: [Clause]) -> List<Phrase> {
   found
 }
 
-// A phrase starts with each clause, at a word such as "and" or "which", and after "Police said".
+// A phrase starts with each clause, at a word such as "and" or "which", after "Police said", and at
+// a second toll, as in "12 were hurt in the crash that killed the driver".
 fn runs(parts: [Clause]) -> List<List<Term>> {
   var found = List<List<Term>>()
   for part in parts {
-    var start = 0
+    var start = 0, last_toll: Toll? = none
     for i, term in part.terms {
       is_after_source = i > start + 1 and part.terms[i - 1].text == "said"
-      if is_after_source or (i > start and vocabulary.links_clauses(term.text)) {
+      named = toll.named_by(term.text)
+      is_second_toll = named is not none and last_toll is not none and named != last_toll
+      if is_after_source or is_second_toll or (i > start and vocabulary.links_clauses(term.text)) {
         add_run(edit found, part.terms[start..i])
         start = i
+        last_toll = none
       }
+
+      if named is not none { last_toll = named }
     }
 
     add_run(edit found, part.terms[start..])

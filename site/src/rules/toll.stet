@@ -14,7 +14,7 @@ pub fn named_in(terms: [Term]) -> List<Toll> {
   found
 }
 
-fn named_by(word: Str) -> Toll? {
+pub fn named_by(word: Str) -> Toll? {
   match word {
     "kill" | "kills" | "killed" | "killing" | "die" | "dies" | "died" | "dead" => :killed
     "death" | "deaths" | "fatality" | "fatalities" => :killed

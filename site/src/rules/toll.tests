@@ -1,6 +1,6 @@
 // The killed, the injured, the missing and the arrested are different counts.
 import ./article { Article }
-import ./change
+import ./change { Change }
 import ./dating { traced }
 import ./novelty { Verdict }
 import ./ranking
@@ -67,6 +67,13 @@ test "a sentence corrects another just when a count that they both give is diffe
   how = change.between(Sentence(reported(before, between)), Sentence(reported(after, between)))
   expect how.is_correction()
     == before.any(a => after.any(b => a.group == b.group and a.people != b.people))
+}
+
+test "a figure doesn't belong to a count that its clause only goes on to mention" {
+  (text, how) = each(("15 people were hurt", Change.figure), ("2 were arrested", Change.wording))
+  crash = "in the crash that killed the driver."
+  expect change.between(Sentence("12 people were injured {crash}"), Sentence("{text} {crash}"))
+    == how
 }
 
 // The hour that the last of these is dated with, if they're filed at 0, 1, 2 and so on.
