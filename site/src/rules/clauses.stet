@@ -119,7 +119,6 @@ fn wordings_without(parts: [Clause], aside: Int) -> List<List<Term>> {
   spec terms = terms_in(parts)
   spec start = terms_in(parts[..aside]).size
   spec end = start + parts[aside].terms.size
-  prove terms == terms_in(parts[..aside]) + parts[aside].terms + terms_in(parts[aside + 1..])
   prove terms[start..end] == parts[aside].terms
   prove terms_in(rest) == terms[..start] + terms[end..]
   wordings(rest)

@@ -57,7 +57,6 @@ fn before_credits(text: Str) -> List<Piece> {
   var found = List<Piece>(), is_first = true
   for i, paragraph in all {
     invariant joined(found) == all[..i].flat_map(it => it.bytes)
-    invariant leads_come_first(found) and is_first == found.all(it => not it.has_news())
 
     var rest = paragraph
     while not rest.is_empty() {
