@@ -1,6 +1,6 @@
 import random
 import test_tabs { BrowserTab, css, open_tab }
-import ./own_samples { add_each, headlines, open_with, remove_at }
+import ./own_articles { add_each, headlines, open_with, remove_at }
 import ./rules/samples { fire, mill_a, mill_b, mill_c }
 import ./views/audit { update_notes }
 

@@ -1,5 +1,5 @@
 import test_tabs { css, open_tab }
-import ./own_samples { chosen, headlines, open_with }
+import ./own_articles { chosen, headlines, open_with }
 import ./rules/details { Details }
 import ./rules/samples { mill_a, mill_b, mill_c }
 import ./views/audit { update_notes }

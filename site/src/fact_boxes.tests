@@ -1,6 +1,6 @@
 // A figure in a fact box stays with its label.
 import test_tabs { css }
-import ./own_samples { counts, open_story }
+import ./own_articles { counts, open_story }
 
 with test_tabs
 

@@ -1,6 +1,6 @@
 // What she reads on one story says nothing about another, however alike their sentences are.
 import test_tabs { css }
-import ./own_samples { counts, fill_in, open_with }
+import ./own_articles { counts, fill_in, open_with }
 import ./rules/details { Details }
 import ./rules/samples { report }
 import ./views/audit { update_notes }

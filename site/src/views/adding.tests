@@ -1,6 +1,6 @@
 import json
 import test_tabs { css, open_blank_tab, open_tab, role, wait }
-import ../own_samples { add_each, chosen, fill_in, headlines, open_with, refusals, typed }
+import ../own_articles { add_each, chosen, fill_in, headlines, open_with, refusals, typed }
 import ../rules/samples { clipped, mill_a, mill_b, mill_c }
 import ./audit { update_notes }
 

@@ -1,5 +1,5 @@
 import test_tabs { css }
-import ../own_samples { open_with }
+import ../own_articles { open_with }
 import ../rules/samples { mill_a }
 
 test "every box fills its place, in either form and at any width" with test_tabs {

@@ -1,6 +1,6 @@
 import json
 import test_tabs { BrowserTab, css, open_tab }
-import ../own_samples { headlines, open_with, refusals, remove_at, typed }
+import ../own_articles { headlines, open_with, refusals, remove_at, typed }
 import ../rules/clipping { Clipping }
 import ../rules/details { Details }
 import ../rules/samples { clipped, fire, mill_a, mill_b, mill_c }

@@ -1,6 +1,6 @@
 import test_tabs { BrowserTab, css, open_tab }
 import ../news/edition
-import ../own_samples { open_with }
+import ../own_articles { open_with }
 import ../rules/samples { mill_a, searched }
 import ./audit { audit_article, audit_updates, by_headline, update_notes }
 

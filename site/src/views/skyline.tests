@@ -1,5 +1,5 @@
 import test_tabs { BoundingBox, BrowserTab, css, open_tab }
-import ../own_samples { open_with }
+import ../own_articles { open_with }
 import ../rules/details { Details }
 import ../rules/samples { mill_a, mill_b, searched }
 

@@ -1,6 +1,6 @@
 // Datelines, bylines, advertisements and credits aren't news.
 import test_tabs { BrowserTab, css, open_tab }
-import ./own_samples { add_each, counts, fill_in, headlines, open_story, open_with, typed }
+import ./own_articles { add_each, counts, fill_in, headlines, open_story, open_with, typed }
 import ./rules/details { Details }
 import ./rules/samples { report }
 import ./views/audit { update_notes }

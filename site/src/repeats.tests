@@ -1,6 +1,6 @@
-// What someone says isn't the same as a fact.
+// What may be moved or cut in a sentence that still counts as a repeat.
 import test_tabs
-import ./own_samples { counts, open_story }
+import ./own_articles { counts, open_story }
 
 with test_tabs
 

@@ -1,4 +1,4 @@
-// Helpers for the tests of her own articles.
+// Helpers for the page tests that add her own articles, and read back what's shown of them.
 import json
 import test_tabs { BrowserTab, css, open_tab }
 import ./rules/details { Details, Field }

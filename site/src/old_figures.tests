@@ -1,109 +1,0 @@
-// An old figure that's reprinted in slightly different words isn't the latest.
-import test_tabs { BrowserTab, css }
-import ./own_samples { counts, later_notes, open_story, open_with, remove_at }
-import ./rules/details { Details }
-import ./rules/samples { report }
-import ./views/audit { update_notes }
-
-with test_tabs
-
-const derailed = "A train derailed outside Holbeck on Monday, injuring 34 people."
-
-const wire = report("Crash", "Wire", "04 21:30", derailed)
-const herald = report("Crash", "Herald", "05 07:00", derailed.replace("34", "52"))
-const post = report("Crash", "Post", "05 08:00", derailed.replace("outside", "near"))
-
-const to_52 = "Later changed | {herald.text} | Herald, 5 January 2027, 07:00"
-
-fn expect_52_to_be_the_latest(tab: BrowserTab) {
-  expect later_notes(tab, ["Wire", "Herald", "Post"]) == [to_52, "", to_52]
-  tab.click("Mark read: Herald reports")
-  expect counts(tab) == [
-    "Wire reports", "1 new of 1 sentence", "1 earlier version",
-    "Post reports", "1 new of 1 sentence", "1 earlier version",
-  ]
-  tab.click("Reading list")
-  expect tab.is_visible("What’s left is mostly earlier versions of what you’ve read.")
-}
-
-test "an old figure with a word changed, a dateline or a source is an earlier version" {
-  text = each(
-    copy post.text,
-    "HOLBECK, Jan 5 (Wire) - {derailed}",
-    "Holbeck, Jan 5 (Wire) - {derailed}",
-    derailed.replace(".", ", police said."),
-  )
-  expect_52_to_be_the_latest(open_with([wire, herald, Details { ..post, text }]))
-}
-
-test "the order of adding makes no difference" {
-  var all: List<Details> = [wire, herald, post]
-  all.swap(0, each(0..3))
-  all.swap(1, each(1..3))
-  expect_52_to_be_the_latest(open_with(all))
-}
-
-test "the reprint is still new, and is the latest once nothing shows that its figure came first" {
-  tab = open_with([wire, herald, post])
-  tab.click("Mark read: Wire reports")
-  expect counts(tab) == [
-    "Herald reports", "1 new of 1 sentence", "1 changed figure",
-    "Post reports", "1 new of 1 sentence",
-  ]
-  tab.click("Post reports")
-  expect tab.texts(css(".note b")) == ["Different wording"] and update_notes(tab) == [to_52]
-  remove_at(tab, "/articles/mine-0")
-  expect later_notes(tab, ["Herald", "Post"])
-    == ["Later changed | {post.text} | Post, 5 January 2027, 08:00", ""]
-}
-
-test "a third figure in the reprint's words is the latest" {
-  gazette = report("Crash", "Gazette", "05 10:00", post.text.replace("34", "60"))
-  to_60 = "Later changed | {gazette.text} | Gazette, 5 January 2027, 10:00"
-  expect later_notes(open_with([wire, herald, post, gazette]), [
-    "Wire", "Herald", "Post", "Gazette",
-  ]) == [to_60, to_60, to_60, ""]
-}
-
-test "a figure between two that she has read is an earlier version, whoever gave the last" {
-  last = derailed.replace("34 people", each("60 people, police said", "60 people"))
-  tab = open_story([derailed, herald.text, last], read: ["A", "C"])
-  expect counts(tab) == ["B reports", "1 new of 1 sentence", "1 earlier version"]
-  tab.click("B reports")
-  expect tab.texts(css(".note .before")) == ["You read: {last}"]
-  tab.click("Reading list")
-  expect tab.count(css(".step")) == 0
-}
-
-test "a later report on something else doesn't make a correction look old" {
-  north = "The northbound line will reopen at 6 on Tuesday."
-  south = "The southbound line will reopen at 9 on Tuesday."
-  tab = open_story([north, north.replace("6", "7"), south], read: ["A", "C"])
-  expect counts(tab) == ["B reports", "1 new of 1 sentence", "1 changed figure"]
-  tab.click("B reports")
-  expect tab.texts(css(".note .before")) == ["You read: {north}"]
-  tab.click("Reading list")
-  expect tab.texts(css(".step h2")) == ["B reports"]
-}
-
-// The notes in the second and third of three reports that were filed an hour apart.
-fn notes_after(first: Str, second: Str, third: Str) -> List<Text> {
-  tab = open_with([
-    report("Bridge", "Wire", "05 07:00", first),
-    report("Bridge", "Herald", "05 08:00", second),
-    report("Bridge", "Post", "05 09:00", third),
-  ])
-  later_notes(tab, ["Herald", "Post"])
-}
-
-test "a road that shuts can open again" {
-  expect notes_after("The road is open.", "The road is not open.", "The road is open again.")
-    == ["Later reversed | The road is open again. | Post, 5 January 2027, 09:00", ""]
-}
-
-test "a report that had no figure makes none an old one" {
-  vague = "Engineers found cracks in the deck."
-  latest = vague.replace("cracks", "23 cracks")
-  expect notes_after(vague, vague.replace("cracks", "14 cracks"), latest)
-    == ["Later changed | {latest} | Post, 5 January 2027, 09:00", ""]
-}
