@@ -1,16 +1,14 @@
 import test_tabs { BrowserTab, css, open_tab }
 import ./own_articles { open_with }
 import ./rules/details { Details }
-import ./rules/samples { mill_a, mill_b, mill_c }
+import ./rules/samples { bridge_headline, mill_a, mill_b, mill_c }
 
 with test_tabs
-
-const wire = "Kestrel Bridge closed after 14 cracks are found"
 
 test "marking the wire report as read takes it and its twelve copies off the list" {
   tab = open_tab("/")
   expect tab.texts(css("h1")) == ["75 articles have something you haven’t seen."]
-  tab.click("Mark read: {wire}")
+  tab.click("Mark read: {bridge_headline}")
   expect tab.texts(css("h1")) == ["62 articles have something you haven’t seen."]
   expect tab.count(css(".entry")) == 62
   tab.reload()
@@ -27,7 +25,7 @@ test "an unknown address leads back to the list" {
 test "every screen fits a small phone" {
   tab = open_tab("/")
   tab.resize(320, 700)
-  tab.click("Mark read: {wire}")
+  tab.click("Mark read: {bridge_headline}")
   for address in ["/", "/reading-list", "/try", "/articles/kestrel-bridge-evening-signal"] {
     tab.visit(address)
     expect tab.count(css("mark.changed")) > 0
@@ -37,7 +35,7 @@ test "every screen fits a small phone" {
 
 test "every dimmed sentence in an article leads to its original, among several that were read" {
   tab = open_tab("/")
-  for headline in ["Goodnight, Biscuit", wire, "Bridge will stay shut into next week"] {
+  for headline in ["Goodnight, Biscuit", bridge_headline, "Bridge will stay shut into next week"] {
     tab.click("Mark read: {headline}")
   }
 
@@ -50,14 +48,14 @@ test "every dimmed sentence in an article leads to its original, among several t
   })
 
   expect originals == [
-    (wire, "The Kestrel Bridge, Port A"),
+    (bridge_headline, "The Kestrel Bridge, Port A"),
     ("Bridge will stay shut into next week", "The bridge is not expected"),
     ("Bridge will stay shut into next week", "Repairs are likely to cost"),
   ]
 }
 
 // Each listed article's count of new sentences, by its headline.
-fn counts(tab: BrowserTab) -> Map<Text, Int> {
+fn new_counts(tab: BrowserTab) -> Map<Text, Int> {
   numbers = tab.texts(css(".entry .count b")).map(it => it.cut(' ').0.to_int() else panic("{it}"))
   var found = Map<Text, Int>()
   for i, headline in tab.texts(css(".entry h2")) { found[headline] = numbers[i] }
@@ -68,10 +66,10 @@ test "no count on the page ever rises, all the way to the end of the day" {
   set_time_limit(120s)
   takes_last = each(false, true)
   tab = open_tab("/")
-  var before = counts(tab)
+  var before = new_counts(tab)
   while not before.is_empty() {
     tab.click("Mark read: {before.keys()[if takes_last { before.size - 1 } else { 0 }]}")
-    after = counts(tab)
+    after = new_counts(tab)
     expect after.size < before.size
     expect after.all((headline, count) => count <= (before.get(headline) else 0))
     before = after
@@ -113,5 +111,5 @@ test "a large collection is counted rightly" {
 
   for i in 0..=10 { tab.click("Mark read: Report {2 * i}") }
   expect tab.is_visible("10 articles with nothing to add")
-  expect counts(tab).values() == List.filled(count - 22, size) + [size / 2]
+  expect new_counts(tab).values() == List.filled(count - 22, size) + [size / 2]
 }

@@ -1,12 +1,10 @@
 import test_tabs { css, open_tab }
 import ./own_articles { chosen, headlines, open_with }
 import ./rules/details { Details }
-import ./rules/samples { mill_a, mill_b, mill_c }
+import ./rules/samples { bridge_headline, mill_a, mill_b, mill_c }
 import ./views/audit { update_notes }
 
 with test_tabs
-
-const wire = "Kestrel Bridge closed after 14 cracks are found"
 
 test "the choice is remembered, and only Port Averil says that it's made up" {
   tab = open_tab("/")
@@ -32,7 +30,7 @@ test "her articles are ranked and dimmed, and starting over clears only its own 
 
   tab.click("Port Averil")
   expect tab.count(css(".entry")) == 75
-  tab.click("Mark read: {wire}")
+  tab.click("Mark read: {bridge_headline}")
   (cleared, kept) = each(("Port Averil", "My articles"), ("My articles", "Port Averil"))
   tab.click(cleared)
   tab.click("Start over")
@@ -81,7 +79,7 @@ test "an article's address switches to its collection, and an unknown one doesn'
   tab.visit("/articles/nope")
   expect chosen(tab) == ["My articles"]
   tab.visit("/articles/kestrel-bridge-coastal-wire")
-  expect tab.texts(css("h1")) == [wire] and chosen(tab) == ["Port Averil"]
+  expect tab.texts(css("h1")) == [bridge_headline] and chosen(tab) == ["Port Averil"]
   tab.visit("/articles/mine-0")
   tab.visit("/")
   expect headlines(tab) == ["Fire at the mill"]
@@ -102,7 +100,7 @@ test "marks from before there were two collections are Port Averil's, and so is 
   tab.click("My articles")
   tab.click("Undo")
   tab.click("Port Averil")
-  expect tab.texts(css(".read a")) == [wire]
+  expect tab.texts(css(".read a")) == [bridge_headline]
 }
 
 test "her articles show the date wherever they show the time" {

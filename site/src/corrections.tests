@@ -1,8 +1,8 @@
 // Which report corrects which: only one on the same fact does, and only if its figure is the newer.
 import test_tabs { BrowserTab, css }
-import ./own_articles { counts, later_notes, open_story, open_with, remove_at }
+import ./own_articles { later_notes, listing, open_story, open_with, remove_at }
 import ./rules/details { Details }
-import ./rules/samples { report }
+import ./rules/samples { derailed, report }
 import ./views/audit { update_notes }
 
 with test_tabs
@@ -20,12 +20,12 @@ test "the number killed isn't the latest version of the number injured" {
 
 test "reading it makes neither count of the injured an earlier version" {
   tab = open_story([injured, injured_15, killed], read: ["C"])
-  expect counts(tab) == ["A reports", "1 new of 1 sentence", "B reports", "1 new of 1 sentence"]
+  expect listing(tab) == ["A reports", "1 new of 1 sentence", "B reports", "1 new of 1 sentence"]
   expect later_notes(tab, ["A", "B"]) == [changed_to(injured_15), ""]
 }
 
 test "nor is it a changed figure" {
-  expect counts(open_story([injured, injured_15, killed], read: ["A"])) == [
+  expect listing(open_story([injured, injured_15, killed], read: ["A"])) == [
     "B reports", "1 new of 1 sentence", "1 changed figure",
     "C reports", "1 new of 1 sentence",
   ]
@@ -50,7 +50,7 @@ test "a report that agrees and says more is new, and reverses nothing" {
   tab = open_story([first, second])
   expect later_notes(tab, ["A", "B"]) == ["", ""]
   tab.click("Mark read: A reports")
-  expect counts(tab) == ["B reports", "1 new of 1 sentence"]
+  expect listing(tab) == ["B reports", "1 new of 1 sentence"]
 }
 
 test "a negation of what was said still reverses it" {
@@ -61,10 +61,8 @@ test "a negation of what was said still reverses it" {
   tab = open_story([first, second])
   expect later_notes(tab, ["A"]) == ["Later reversed | {second} | B, 5 January 2027, 01:00"]
   tab.click("Mark read: A reports")
-  expect counts(tab) == ["B reports", "1 new of 1 sentence", "1 reversal"]
+  expect listing(tab) == ["B reports", "1 new of 1 sentence", "1 reversal"]
 }
-
-const derailed = "A train derailed outside Holbeck on Monday, injuring 34 people."
 
 const wire = report("Crash", "Wire", "04 21:30", derailed)
 const herald = report("Crash", "Herald", "05 07:00", derailed.replace("34", "52"))
@@ -75,7 +73,7 @@ const to_52 = "Later changed | {herald.text} | Herald, 5 January 2027, 07:00"
 fn expect_52_to_be_the_latest(tab: BrowserTab) {
   expect later_notes(tab, ["Wire", "Herald", "Post"]) == [to_52, "", to_52]
   tab.click("Mark read: Herald reports")
-  expect counts(tab) == [
+  expect listing(tab) == [
     "Wire reports", "1 new of 1 sentence", "1 earlier version",
     "Post reports", "1 new of 1 sentence", "1 earlier version",
   ]
@@ -103,7 +101,7 @@ test "the order of adding makes no difference" {
 test "the reprint is still new, and is the latest once nothing shows that its figure came first" {
   tab = open_with([wire, herald, post])
   tab.click("Mark read: Wire reports")
-  expect counts(tab) == [
+  expect listing(tab) == [
     "Herald reports", "1 new of 1 sentence", "1 changed figure",
     "Post reports", "1 new of 1 sentence",
   ]
@@ -125,7 +123,7 @@ test "a third figure in the reprint's words is the latest" {
 test "a figure between two that she has read is an earlier version, whoever gave the last" {
   last = derailed.replace("34 people", each("60 people, police said", "60 people"))
   tab = open_story([derailed, herald.text, last], read: ["A", "C"])
-  expect counts(tab) == ["B reports", "1 new of 1 sentence", "1 earlier version"]
+  expect listing(tab) == ["B reports", "1 new of 1 sentence", "1 earlier version"]
   tab.click("B reports")
   expect tab.texts(css(".note .before")) == ["You read: {last}"]
   tab.click("Reading list")
@@ -136,7 +134,7 @@ test "a later report on something else doesn't make a correction look old" {
   north = "The northbound line will reopen at 6 on Tuesday."
   south = "The southbound line will reopen at 9 on Tuesday."
   tab = open_story([north, north.replace("6", "7"), south], read: ["A", "C"])
-  expect counts(tab) == ["B reports", "1 new of 1 sentence", "1 changed figure"]
+  expect listing(tab) == ["B reports", "1 new of 1 sentence", "1 changed figure"]
   tab.click("B reports")
   expect tab.texts(css(".note .before")) == ["You read: {north}"]
   tab.click("Reading list")

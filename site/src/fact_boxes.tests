@@ -1,6 +1,6 @@
 // A figure in a fact box stays with its label.
 import test_tabs { css }
-import ./own_articles { counts, open_story }
+import ./own_articles { listing, open_story }
 
 with test_tabs
 
@@ -13,13 +13,13 @@ test "figures that are swapped between two labels have changed, with or without 
     ],
     read: ["A"],
   )
-  expect counts(tab) == ["B reports", "2 new of 2 sentences", "2 changed figures"]
+  expect listing(tab) == ["B reports", "2 new of 2 sentences", "2 changed figures"]
 }
 
 test "a figure that she has read under another label has changed" {
   box = "Deaths ¶ About 12. ¶ Missing ¶ About 20."
   tab = open_story([box, box.replace("12", "20")], read: ["A"])
-  expect counts(tab) == ["B reports", "1 new of 2 sentences", "1 changed figure"]
+  expect listing(tab) == ["B reports", "1 new of 2 sentences", "1 changed figure"]
   tab.click("B reports")
   expect tab.texts(css(".note .before")) == ["You read: Deaths About 12."]
 }
@@ -27,5 +27,5 @@ test "a figure that she has read under another label has changed" {
 test "a heading stays apart from a full sentence below it" {
   toll = "At least 12 people died in the crash."
   tab = open_story([toll, "Train crash ¶ {toll}"], read: ["A"])
-  expect counts(tab) == ["B reports", "1 new of 2 sentences"]
+  expect listing(tab) == ["B reports", "1 new of 2 sentences"]
 }

@@ -17,7 +17,7 @@ pub fn open_with(all: [Details]) -> BrowserTab {
 pub fn headlines(tab: BrowserTab) -> List<Text> { tab.texts(css(".entry h2")) }
 
 // The headline, the count and any labels of each article in the list.
-pub fn counts(tab: BrowserTab) -> List<Text> { tab.texts(css(".entry h2, .entry .count, .flag")) }
+pub fn listing(tab: BrowserTab) -> List<Text> { tab.texts(css(".entry h2, .entry .count, .flag")) }
 
 pub fn chosen(tab: BrowserTab) -> List<Text> { tab.texts(css(".switcher [aria-current]")) }
 
@@ -70,10 +70,11 @@ pub fn open_story(texts: [Str], read: [Str] = []) -> BrowserTab {
   tab
 }
 
-// The notes on later reports in each of these outlets' articles.
+// The notes on later reports in each of these outlets' articles, which have to be in the list.
 pub fn later_notes(tab: BrowserTab, outlets: [Str]) -> List<Text> {
   outlets.map(outlet => {
-    tab.click("{outlet} reports")
+    row = tab.texts(css(".entry .byline b")).find(outlet) else panic("{outlet} isn't listed")
+    tab.click(headlines(tab)[row])
     notes = update_notes(tab).join("; ")
     tab.click("All articles")
     notes

@@ -1,13 +1,13 @@
 // What may be moved or cut in a sentence that still counts as a repeat.
 import test_tabs
-import ./own_articles { counts, open_story }
+import ./own_articles { listing, open_story }
 
 with test_tabs
 
 test "the fact is new after the accusation" {
   seen = each("The mayor, critics say, took a bribe.", "The mayor took a bribe, his rival said.")
   tab = open_story([seen, "The mayor took a bribe."], read: ["A"])
-  expect counts(tab) == ["B reports", "1 new of 1 sentence"]
+  expect listing(tab) == ["B reports", "1 new of 1 sentence"]
 }
 
 test "another aside can still be cut, and a source can still be moved" {
@@ -16,5 +16,5 @@ test "another aside can still be cut, and a source can still be moved" {
     ("The line is closed, police said.", "Police said the line is closed."),
   )
   tab = open_story([seen, text], read: ["A"])
-  expect counts(tab) == [] and tab.is_visible("1 article with nothing to add")
+  expect listing(tab) == [] and tab.is_visible("1 article with nothing to add")
 }

@@ -1,13 +1,13 @@
 // Datelines, bylines, advertisements and credits aren't news.
 import test_tabs { BrowserTab, css, open_tab }
-import ./own_articles { add_each, counts, fill_in, headlines, open_story, open_with, typed }
+import ./own_articles {
+  add_each, fill_in, headlines, later_notes, listing, open_story, open_with, typed,
+}
 import ./rules/details { Details }
-import ./rules/samples { report }
-import ./views/audit { update_notes }
+import ./rules/samples { derailed, report }
 
 with test_tabs
 
-const derailed = "A train derailed outside Holbeck on Monday, injuring 34 people."
 const derailed_52 = derailed.replace("34", "52")
 const closed = "The line will stay closed until Thursday."
 const credit = "(Reporting by Ann Lee; Editing by Tom Ward)"
@@ -34,7 +34,7 @@ fn shown(tab: BrowserTab) -> List<Text> {
 test "small print isn't counted, quoted, charted or timed" {
   tab = open_tab("/")
   add_each(tab, [wire, post])
-  expect counts(tab)
+  expect listing(tab)
     == ["Wire reports", "2 new of 2 sentences", "Post reports", "2 new of 2 sentences"]
   expect tab.texts(css(".excerpt")) == [derailed, derailed]
   expect tab.attribute(css(".tower:last-child"), "data-tip") == "Post: Post reports (2 new)"
@@ -48,7 +48,7 @@ test "a reprint with other small print has nothing to add, and still shows it" {
   (first, second, address) =
     each((wire, post, "/articles/mine-1"), (post, wire, "/articles/mine-0"))
   tab.click("Mark read: {first.headline}")
-  expect counts(tab) == [] and tab.is_visible("1 article with nothing to add")
+  expect listing(tab) == [] and tab.is_visible("1 article with nothing to add")
   for sentence in [derailed, closed] {
     tab.visit(address)
     expect tab.texts(css("a.repeat")) == [derailed, closed] and tab.count(css("article mark")) == 0
@@ -62,7 +62,7 @@ test "a reprint with other small print has nothing to add, and still shows it" {
 test "a changed figure's note has no dateline" {
   tab = open_with([wire, herald])
   tab.click("Mark read: Wire reports")
-  expect counts(tab) == ["Herald reports", "2 new of 2 sentences", "1 changed figure"]
+  expect listing(tab) == ["Herald reports", "2 new of 2 sentences", "1 changed figure"]
   tab.click("Herald reports")
   expect tab.texts(css(".note .before")) == ["You read: {derailed}"]
   expect tab.texts(css("mark strong")) == ["52"]
@@ -72,11 +72,7 @@ test "a dateline's day isn't a changed figure" {
   gazette = report("Crash", "Gazette", "05 10:00", wire.text.replace("Jan 4", "Jan 5"))
   tab = open_with([wire, herald, gazette])
   to_52 = "Later changed | {derailed_52} | Herald, 5 January 2027, 07:00"
-  for outlet in ["Wire", "Herald", "Gazette"] {
-    tab.click("{outlet} reports")
-    expect update_notes(tab).join("; ") == if outlet == "Herald" { "" } else { to_52 }
-    tab.click("All articles")
-  }
+  expect later_notes(tab, ["Wire", "Herald", "Gazette"]) == [to_52, "", to_52]
 }
 
 test "sentences that only look like small print are highlighted whole" {
@@ -86,7 +82,7 @@ test "sentences that only look like small print are highlighted whole" {
     "Advertisement boards fell onto the track.",
   ]
   tab = open_with([crash("Echo", "05 11:00", sentences)])
-  expect counts(tab) == ["Echo reports", "3 new of 3 sentences"]
+  expect listing(tab) == ["Echo reports", "3 new of 3 sentences"]
   tab.click("Echo reports")
   expect tab.texts(css("mark.fresh")) == sentences and shown(tab) == sentences
 }
@@ -125,18 +121,17 @@ test "a reprint has nothing to add under a dateline that has a date or an agency
     "HOLBECK, England, Jan 5 (Wire) - ",
   )
   tab = open_story([derailed, front + derailed], read: ["A"])
-  expect counts(tab) == [] and tab.is_visible("1 article with nothing to add")
+  expect listing(tab) == [] and tab.is_visible("1 article with nothing to add")
 }
 
 test "bare capitals are part of their sentence" {
   tab = open_story([derailed, "{each("HOLBECK", "UNTRUE")} - {derailed}"], read: ["A"])
-  expect counts(tab) == ["B reports", "1 new of 1 sentence"]
+  expect listing(tab) == ["B reports", "1 new of 1 sentence"]
 }
 
 test "a later figure is quoted with the bare capitals before it" {
   tab = open_story([derailed, "NORTH HOLBECK — {derailed_52}"])
-  tab.click("A reports")
-  expect update_notes(tab)
+  expect later_notes(tab, ["A"])
     == ["Later changed | NORTH HOLBECK — {derailed_52} | B, 5 January 2027, 01:00"]
 }
 
@@ -164,7 +159,7 @@ test "an article that was saved and read before small print was left out stays r
   tab.store(:local, "own-history", `{"ids":["0"]}`)
   tab.reload()
   expect tab.texts(css(".read a")) == ["Wire reports"]
-  expect counts(tab) == [] and tab.is_visible("1 article with nothing to add")
+  expect listing(tab) == [] and tab.is_visible("1 article with nothing to add")
 }
 
 test "so does one that was saved while its capitals were taken for a dateline" {
@@ -172,7 +167,7 @@ test "so does one that was saved while its capitals were taken for a dateline" {
   tab.store(:local, "own-history", `{"ids":["0"]}`)
   tab.reload()
   expect tab.texts(css(".read a")) == ["A reports"]
-  expect counts(tab) == ["B reports", "1 new of 1 sentence"]
+  expect listing(tab) == ["B reports", "1 new of 1 sentence"]
 }
 
 test "a text that's all small print is accepted, and has nothing to add" {
@@ -184,7 +179,7 @@ test "a text that's all small print is accepted, and has nothing to add" {
   tab.click("Wire reports")
   expect shown(tab) == text.split_text("\n\n").map(it => "{it}")
   tab.click("News")
-  expect counts(tab) == [] and tab.is_visible("1 article with nothing to add")
+  expect listing(tab) == [] and tab.is_visible("1 article with nothing to add")
   tab.click("Reading list")
   for minutes in [2, 5, 10, 15] {
     tab.click("{minutes} min")

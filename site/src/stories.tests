@@ -1,6 +1,6 @@
 // What she reads on one story says nothing about another, however alike their sentences are.
 import test_tabs { css }
-import ./own_articles { counts, fill_in, open_with }
+import ./own_articles { fill_in, listing, open_with }
 import ./rules/details { Details }
 import ./rules/samples { report }
 import ./views/audit { update_notes }
@@ -17,7 +17,7 @@ const brief = report("Flood", "Herald", "05 09:00", "No one was injured.")
 test "reading about the fire dims, labels and hides nothing on the flood" {
   tab = open_with([Details { ..fire, date: each("2027-01-04", "2027-01-06") }, flood, brief])
   tab.click("Mark read: Wire reports")
-  expect counts(tab)
+  expect listing(tab)
     == ["Post reports", "3 new of 3 sentences", "Herald reports", "1 new of 1 sentence"]
   expect tab.attribute(css(".tower[href='/articles/mine-1']"), "data-tip")
     == "Post: Post reports (3 new)"
@@ -25,7 +25,7 @@ test "reading about the fire dims, labels and hides nothing on the flood" {
   expect tab.count(css("mark.fresh")) == 3 and tab.count(css("a.repeat, .note, .update")) == 0
 
   tab.click("Mark as read")
-  expect counts(tab) == [] and tab.is_visible("1 article with nothing to add")
+  expect listing(tab) == [] and tab.is_visible("1 article with nothing to add")
   tab.visit("/articles/mine-2")
   tab.click(css("a.repeat"))
   expect tab.texts(css("h1, #spotlight")) == ["Post reports", "No one was injured."]
@@ -52,7 +52,7 @@ test "an article that's moved keeps its mark, and counts in its new story alone"
     tab.click("Save")
     tab.click("News")
     expect tab.texts(css(".read a")) == ["Wire reports"]
-    expect counts(tab).join(", ") == "Post reports, {expected}"
+    expect listing(tab).join(", ") == "Post reports, {expected}"
   }
 }
 

@@ -60,6 +60,19 @@ test "of two figures, it's the one that was changed that has to come back" {
   expect dated([before, after, "The crash hurt 34 and killed 3."]) == [0, 1, 2]
 }
 
+test "a figure goes back only to its own count, and only once that has been changed" {
+  (last, hour) = each(
+    ("12 people were hurt", 0),
+    ("3 people are missing and 12 were injured", 0),
+    ("12 people were killed", 2),
+    ("12 people were killed and some injured", 2),
+    ("2 people have been killed", 2),
+  )
+  tolls: List<Text> = ["12 people were injured and 2 killed", "15 people were injured", last]
+  texts = tolls.map(it => "Police in Holbeck said on Monday that {it}.")
+  expect dated(texts.map(it => it[..])) == [0, 1, hour]
+}
+
 test "figures that were swapped can come back" {
   expect dated(["They won 3 and lost 5.", "They won 5 and lost 3.", "They have won 3 and lost 5."])
     == [0, 1, 0]

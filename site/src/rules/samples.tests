@@ -36,6 +36,11 @@ pub fn generated(drafts: [List<Line>]) -> List<Article> {
   List.filled_by(drafts.size, i => sample("{i}", drafts[i].map(line => line.text()).join(" ")))
 }
 
+// The headline of Port Averil's first article, the wire report that most outlets copy.
+pub const bridge_headline = "Kestrel Bridge closed after 14 cracks are found"
+
+pub const derailed = "A train derailed outside Holbeck on Monday, injuring 34 people."
+
 pub const fire = "A fire broke out at the old mill on Monday night."
 
 // Three reports of one story, as a reader would type them in.

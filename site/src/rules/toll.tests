@@ -75,24 +75,3 @@ test "a figure doesn't belong to a count that its clause only goes on to mention
   expect change.between(Sentence("12 people were injured {crash}"), Sentence("{text} {crash}"))
     == how
 }
-
-// The hour that the last of these is dated with, if they're filed at 0, 1, 2 and so on.
-fn last_date(texts: [Str]) -> Text {
-  edition = traced(List.filled_by(texts.size, i => {
-    sample("{i}", "Police in Holbeck said on Monday that {texts[i]}.", filed: "{i}")
-  }))
-
-  last = edition[texts.size - 1]
-  last.first_reported(last.body.sentences[0])
-}
-
-test "a figure goes back only to its own count, and only once that has been changed" {
-  (last, hour) = each(
-    ("12 people were hurt", "0"),
-    ("3 people are missing and 12 were injured", "0"),
-    ("12 people were killed", "2"),
-    ("12 people were killed and some injured", "2"),
-    ("2 people have been killed", "2"),
-  )
-  expect last_date(["12 people were injured and 2 killed", "15 people were injured", last]) == hour
-}

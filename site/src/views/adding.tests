@@ -1,8 +1,9 @@
 import json
 import test_tabs { css, open_blank_tab, open_tab, role, wait }
-import ../own_articles { add_each, chosen, fill_in, headlines, open_with, refusals, typed }
+import ../own_articles {
+  add_each, chosen, fill_in, headlines, later_notes, open_with, refusals, typed,
+}
 import ../rules/samples { clipped, mill_a, mill_b, mill_c }
-import ./audit { update_notes }
 
 with test_tabs
 
@@ -17,27 +18,18 @@ test "an empty collection says how to begin" {
 test "adding an earlier report changes the notes in the others" {
   tab = open_tab("/")
   add_each(tab, [mill_b, mill_c])
-  tab.click("Mill fire latest")
-  expect update_notes(tab) == [
+  expect later_notes(tab, ["Herald", "Post"]) == [
     "Later changed | Crews rescued twelve people from the building. | Post, 5 January 2027, 09:00",
+    "",
   ]
-  tab.back()
-  tab.click("Twelve saved")
-  expect update_notes(tab) == []
 
   add_each(tab, [Details { ..mill_a, story: " mill  FIRE" }])
   expect tab.texts(css(".topics button")) == ["All topics", "Mill fire"]
   expect headlines(tab) == ["Fire at the mill", "Mill fire latest", "Twelve saved"]
   herald = "Herald, 5 January 2027, 06:10"
   fifteen = "Later changed | Crews rescued 15 people from the building. | {herald}"
-  notes = headlines(tab).map(headline => {
-    tab.click(headline)
-    found = update_notes(tab)
-    tab.back()
-    found
-  })
-
-  expect notes == [[fifteen, "Later reversed | The road is not open. | {herald}"], [], [fifteen]]
+  expect later_notes(tab, ["Wire", "Herald", "Post"])
+    == ["{fifteen}; Later reversed | The road is not open. | {herald}", "", fifteen]
 }
 
 test "she's told what's new to her, and the form is ready for another on that story" {
@@ -156,10 +148,4 @@ test "a tab that has missed another's articles still keeps them, and counts them
   fill_in(tab, mill_b)
   tab.click("Add it")
   expect refusals(tab)[0].starts_with("You already have 50 articles")
-}
-
-test "the Story box is as wide as Outlet" {
-  tab = open_tab("/add")
-  tab.resize(each(390, 1280), 800)
-  expect tab.bounding_box("Story").width == tab.bounding_box("Outlet").width
 }

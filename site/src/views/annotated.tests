@@ -1,9 +1,9 @@
 import test_tabs { css, open_tab }
+import ../rules/samples { bridge_headline }
 import ./audit { update_notes }
 
 with test_tabs
 
-const wire = "Kestrel Bridge closed after 14 cracks are found"
 const cracks = "Later changed | Engineers found 31 cracks in the steel beams at the northern end, the city’s roads authority said. | Evening Signal, 19:50"
 
 const no_ferries =
@@ -29,7 +29,7 @@ test "the wire report is all new, and has a note for each sentence that was over
 test "a reading list has the same notes, though its search leaves out the later reports" {
   tab = open_tab("/reading-list")
   tab.type("Search the day’s news", "upstream")
-  expect tab.texts(css(".step h2")) == [wire]
+  expect tab.texts(css(".step h2")) == [bridge_headline]
   expect update_notes(tab) == wire_notes
 }
 

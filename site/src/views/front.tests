@@ -1,13 +1,12 @@
 import test_tabs { css, open_tab }
+import ../rules/samples { bridge_headline }
 
 with test_tabs
 
-const wire = "Kestrel Bridge closed after 14 cracks are found"
-
 test "changed figures rise to the top, and each row quotes something new" {
   tab = open_tab("/")
-  expect tab.texts(css(".entry h2"))[0] == wire
-  tab.click("Mark read: {wire}")
+  expect tab.texts(css(".entry h2"))[0] == bridge_headline
+  tab.click("Mark read: {bridge_headline}")
   expect tab.texts(css(".entry h2"))[..3] == [
     "Inquiry ordered as crack count reaches 31",
     "The bridge: your bedtime briefing",
@@ -21,25 +20,25 @@ test "changed figures rise to the top, and each row quotes something new" {
 
 test "the page says what it hid, and Undo brings it back" {
   tab = open_tab("/")
-  tab.click("Mark read: {wire}")
+  tab.click("Mark read: {bridge_headline}")
   expect tab.is_visible("Marked as read. 12 other articles had nothing to add.")
   expect tab.texts(css(".standfirst")) == ["Of 75 articles, you’ve read 1 and can skip 12."]
   tab.click("12 articles with nothing to add")
   expect tab.texts(css(".hidden-articles small"))[..2]
     == ["Newsflash 24 · 05:52", "Radio Marle · 06:05"]
-  expect tab.texts(css(".read a")) == [wire]
+  expect tab.texts(css(".read a")) == [bridge_headline]
   tab.click("Undo")
   expect tab.count(css(".entry")) == 75 and tab.count(css(".hidden-articles")) == 0
 }
 
 test "Undo takes back only the last article, and works from the article's own screen" {
   tab = open_tab("/")
-  tab.click("Mark read: {wire}")
+  tab.click("Mark read: {bridge_headline}")
   tab.click("A day without the Kestrel")
   tab.click("Mark as read")
   expect tab.count(css(".read a")) == 2
   tab.click("Undo")
-  expect tab.texts(css(".read a")) == [wire]
+  expect tab.texts(css(".read a")) == [bridge_headline]
 }
 
 test "a topic can be read to its end" {
@@ -57,7 +56,7 @@ test "a topic can be read to its end" {
 
 test "starting over asks first" {
   tab = open_tab("/")
-  tab.click("Mark read: {wire}")
+  tab.click("Mark read: {bridge_headline}")
   tab.click("Start over")
   tab.press("escape")
   expect tab.count(css(".entry")) == 62
@@ -68,9 +67,9 @@ test "starting over asks first" {
 
 test "two tabs keep one history" {
   (first, second) = (open_tab("/"), open_tab("/"))
-  first.click("Mark read: {wire}")
+  first.click("Mark read: {bridge_headline}")
   second.click("Mark read: Goodnight, Biscuit")
-  expect first.texts(css(".read a")) == [wire, "Goodnight, Biscuit"]
+  expect first.texts(css(".read a")) == [bridge_headline, "Goodnight, Biscuit"]
   first.click("Undo")
   expect second.texts(css(".read a")) == ["Goodnight, Biscuit"]
 }
@@ -79,8 +78,8 @@ test "a damaged history doesn't break the page" {
   tab = open_tab("/")
   tab.store(:local, "history", each("nonsense", `{"ids":["gone"]}`))
   tab.reload()
-  tab.click("Mark read: {wire}")
-  expect tab.texts(css(".read a")) == [wire]
+  tab.click("Mark read: {bridge_headline}")
+  expect tab.texts(css(".read a")) == [bridge_headline]
 }
 
 test "ten minutes can be planned from the search, and each plan starts afresh" {
@@ -99,10 +98,10 @@ test "ten minutes can be planned from the search, and each plan starts afresh" {
 test "a double click marks one article, though the next slides under the pointer" {
   tab = open_tab("/")
   _ = tab.bounding_box(css(".articles"))  // This moves the test to Chromium, which has layout.
-  tab.double_click("Mark read: {wire}")
-  expect tab.texts(css(".read a")) == [wire]
+  tab.double_click("Mark read: {bridge_headline}")
+  expect tab.texts(css(".read a")) == [bridge_headline]
   tab.click("Mark read: Goodnight, Biscuit")
-  tab.double_click("Mark unread: {wire}")
+  tab.double_click("Mark unread: {bridge_headline}")
   expect tab.texts(css(".read a")) == ["Goodnight, Biscuit"]
 }
 
@@ -114,5 +113,5 @@ test "starting over forgets the reading list too" {
   tab.click("Start over")
   tab.click("Forget it all")
   tab.click("Reading list")
-  expect tab.texts(css(".current h2")) == [wire]
+  expect tab.texts(css(".current h2")) == [bridge_headline]
 }

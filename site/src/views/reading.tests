@@ -2,11 +2,11 @@ import json
 import test_tabs { css, open_tab }
 import ../news/edition
 import ../rules/history { History }
+import ../rules/samples { bridge_headline }
 import ./audit { audit_article, audit_updates, by_headline }
 
 with test_tabs
 
-const wire = "Kestrel Bridge closed after 14 cracks are found"
 const update = "Bridge will stay shut into next week"
 
 test "an article is all new until another has been read" {
@@ -18,7 +18,7 @@ test "an article is all new until another has been read" {
 
 test "after the wire report, a later one shows what's new, changed and repeated" {
   tab = open_tab("/")
-  tab.click(wire)
+  tab.click(bridge_headline)
   tab.click("Mark as read")
   expect tab.address() == "/"
   tab.click(update)
@@ -36,7 +36,7 @@ test "after the wire report, a later one shows what's new, changed and repeated"
 
 test "a dimmed sentence leads to the one that she saw, and Back returns" {
   tab = open_tab("/")
-  tab.click("Mark read: {wire}")
+  tab.click("Mark read: {bridge_headline}")
   tab.visit("/articles/kestrel-bridge-radio-marle")
   dimmed = "The city’s roads authority says that engineers found fourteen cracks in the steel beams at the northern end."
   seen = "Engineers found 14 cracks in the steel beams at the northern end, the city’s roads authority said."
@@ -45,7 +45,7 @@ test "a dimmed sentence leads to the one that she saw, and Back returns" {
   expect tab.texts(css(".sighting small")) == ["You read this in Coastal Wire, 05:40"]
   expect tab.texts(css(".sighting q")) == [seen]
   tab.click(dimmed)
-  expect tab.texts(css("h1")) == [wire]
+  expect tab.texts(css("h1")) == [bridge_headline]
   expect tab.texts(css("#spotlight")) == [seen] and tab.is_focused(css("#spotlight"))
   tab.click("Back to where you were")
   expect tab.texts(css(".count")) == ["0 new of 7 sentences"]
@@ -90,7 +90,7 @@ test "the links still land after most of the day has been read" {
 test "an older article's figures are shown, and are said to be older" {
   tab = open_tab("/")
   tab.click("Mark read: {update}")
-  tab.click(wire)
+  tab.click(bridge_headline)
   expect tab.texts(css(".note b")) == [
     "Different wording", "Earlier figure", "Earlier figure", "Earlier version", "Earlier figure",
   ]
@@ -111,7 +111,7 @@ test "a late article with a stale figure doesn't make the real one look old" {
 
 test "marking an article as unread stops it from dimming others" {
   tab = open_tab("/")
-  tab.click("Mark read: {wire}")
+  tab.click("Mark read: {bridge_headline}")
   tab.visit("/articles/kestrel-bridge-coastal-wire")
   expect tab.is_visible("You’ve read this.")
   tab.click("Mark as unread")
@@ -122,7 +122,7 @@ test "marking an article as unread stops it from dimming others" {
 test "an address can outline any sentence of an unread article, and doesn't say that she saw it" {
   set_time_limit(120s)
   tab = open_tab("/")
-  tab.click("Mark read: {wire}")
+  tab.click("Mark read: {bridge_headline}")
   article = by_headline([update])[0]
   for i, sentence in article.body.sentences {
     tab.visit("/articles/{article.id}?sentence={i}")

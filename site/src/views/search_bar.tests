@@ -1,4 +1,5 @@
 import test_tabs { css, open_tab }
+import ../rules/samples { bridge_headline }
 
 with test_tabs
 
@@ -33,7 +34,7 @@ test "a search that finds nothing offers a way out" {
 
 test "an article that's outside the search still counts as seen" {
   tab = open_tab("/")
-  tab.click("Mark read: Kestrel Bridge closed after 14 cracks are found")
+  tab.click("Mark read: {bridge_headline}")
   tab.type(field, "torch")
   expect tab.texts(css(".count")) == ["3 new of 8 sentences"]
 }
