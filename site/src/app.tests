@@ -1,7 +1,7 @@
 import test_tabs { BrowserTab, css, open_tab }
-import ./own_articles { open_with }
+import ./own_articles { add_each, later_notes, listing, open_with }
 import ./rules/details { Details }
-import ./rules/samples { bridge_headline, mill_a, mill_b, mill_c }
+import ./rules/samples { bridge_headline, derailed, mill_a, mill_b, mill_c, report }
 
 with test_tabs
 
@@ -13,6 +13,33 @@ test "marking the wire report as read takes it and its twelve copies off the lis
   expect tab.count(css(".entry")) == 62
   tab.reload()
   expect tab.count(css(".entry")) == 62
+}
+
+test "the example in README.md runs as shown" {
+  closed = "The line will stay closed until Thursday."
+  derailed_52 = derailed.replace("34", "52")
+  reprint = "By Joe Bell\n\n{derailed}\n\nAdvertisement\n\n{closed.replace("closed", "shut")}"
+  tab = open_tab("/")
+  add_each(tab, [
+    report("Crash", "A", "05 07:00", "HOLBECK, Jan 5 (Wire) - {derailed} {closed}"),
+    report("Crash", "B", "05 08:00", reprint),
+    report("Crash", "C", "05 09:00", "{derailed_52} {closed} Buses will run instead."),
+  ])
+  expect listing(tab) == [
+    "C reports", "3 new of 3 sentences",
+    "A reports", "2 new of 2 sentences",
+    "B reports", "2 new of 2 sentences",
+  ]
+  expect later_notes(tab, ["A"]) == ["Later changed | {derailed_52} | C, 5 January 2027, 09:00"]
+
+  tab.click("A reports")
+  tab.click("Mark as read")
+  expect listing(tab) == ["C reports", "2 new of 3 sentences", "1 changed figure"]
+  tab.click("Plan my ten minutes")
+  expect tab.texts(css(".step h2, .time")) == ["C reports", "33 s"]
+  expect tab.texts(css(".copy mark")) == [derailed_52, "Buses will run instead."]
+  tab.click(closed)
+  expect tab.texts(css("h1, #spotlight")) == ["A reports", closed]
 }
 
 test "an unknown address leads back to the list" {

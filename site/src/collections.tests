@@ -1,7 +1,7 @@
 import test_tabs { css, open_tab }
-import ./own_articles { chosen, headlines, open_with }
+import ./own_articles { add_each, chosen, headlines, open_with }
 import ./rules/details { Details }
-import ./rules/samples { bridge_headline, mill_a, mill_b, mill_c }
+import ./rules/samples { bridge_headline, derailed, mill_a, mill_b, mill_c, report }
 import ./views/audit { update_notes }
 
 with test_tabs
@@ -72,6 +72,41 @@ test "each collection has its own search and reading list" {
   expect tab.texts(css("h1, .step h2, .finished")) == ["Your next 2 minutes", "Mill fire latest"]
   tab.type("Search your articles", "whale")
   expect tab.is_visible("None of your articles matches that.")
+}
+
+test "starting over in her articles leaves Port Averil's search and reading list as they were" {
+  tab = open_tab("/reading-list")
+  tab.click("Rovers takeover")
+  tab.click("5 min")
+  tab.click("Skip it")
+  add_each(tab, [report("Crash", "Wire", "05 07:00", derailed)])
+  tab.click("Reading list")
+  tab.click("2 min")
+  tab.click("Mark read and go on")
+  tab.click("News")
+  tab.click("Start over")
+  tab.click("Forget it all")
+  tab.click("Reading list")
+  expect tab.texts(css("h1, .step h2, .finished")) == ["Your next 10 minutes", "Wire reports"]
+
+  tab.click("Port Averil")
+  tab.reload()
+  expect tab.texts(css("h1, .topics [aria-pressed=true]"))
+    == ["Your next 5 minutes", "Rovers takeover"]
+  expect tab.is_visible("Bring back 1 skipped")
+}
+
+test "each collection finds the search and the reading list that the browser has saved for it" {
+  tab = open_with([mill_a])
+  tab.store(:session, "search", `{"topic":"Estuary whale","words":""}`)
+  tab.store(:session, "sitting", `{"minutes":15,"done":[],"skipped":[]}`)
+  tab.store(:session, "own-search", `{"topic":"Mill fire","words":""}`)
+  tab.store(:session, "own-sitting", `{"minutes":2,"done":[],"skipped":[]}`)
+  tab.visit("/reading-list")
+  choices = css("h1, .topics [aria-pressed=true]")
+  expect tab.texts(choices) == ["Your next 2 minutes", "Mill fire"]
+  tab.click("Port Averil")
+  expect tab.texts(choices) == ["Your next 15 minutes", "Estuary whale"]
 }
 
 test "an article's address switches to its collection, and an unknown one doesn't" {

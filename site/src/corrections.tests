@@ -37,6 +37,27 @@ test "the injured are still changed in other words, or beside the killed" {
   expect later_notes(open_story([injured, text]), ["A"]) == [changed_to(text)]
 }
 
+test "a word that names no count may be about the injured too" {
+  text = injured_15.replace("injured", each("wounded", "harmed"))
+  expect listing(open_story([injured, text], read: ["A"]))
+    == ["B reports", "1 new of 1 sentence", "1 changed figure"]
+}
+
+test "sentences on different counts are compared only if neither has a figure" {
+  (seen, text, note) = each(
+    (
+      "The driver was killed in the crash.",
+      "The driver was hurt in the crash.",
+      "Different wording",
+    ),
+    ("Two drivers were killed in the crash.", "Three drivers were hurt in the crash.", ""),
+  )
+  tab = open_story([seen, text], read: ["A"])
+  expect listing(tab) == ["B reports", "1 new of 1 sentence"]
+  tab.click("B reports")
+  expect tab.texts(css(".note b, .update b")).join("; ") == note
+}
+
 const unsafe = "The tap water in Holbeck is not safe to drink."
 const unusable = "The tap water in Holbeck is not safe to drink and should not be used."
 const charged = "The driver has been charged with manslaughter."
@@ -128,6 +149,17 @@ test "a figure between two that she has read is an earlier version, whoever gave
   expect tab.texts(css(".note .before")) == ["You read: {last}"]
   tab.click("Reading list")
   expect tab.count(css(".step")) == 0
+}
+
+test "an earlier version is shown beside the last that she has read, in whatever order" {
+  texts = ["34 people", "52 people", "60 people, police said", "71 people, doctors said"].map(
+    toll => derailed.replace("34 people", toll)
+  )
+  tab = open_story(texts.map(it => it[..]), read: each(["A", "C", "D"], ["D", "C", "A"]))
+  expect listing(tab) == ["B reports", "1 new of 1 sentence", "1 earlier version"]
+  tab.click("B reports")
+  expect tab.texts(css(".note b, .note .before")) == ["Earlier figure", "You read: {texts[3]}"]
+  expect update_notes(tab) == []
 }
 
 test "a later report on something else doesn't make a correction look old" {

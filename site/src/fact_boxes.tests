@@ -29,3 +29,11 @@ test "a heading stays apart from a full sentence below it" {
   tab = open_story([toll, "Train crash ¶ {toll}"], read: ["A"])
   expect listing(tab) == ["B reports", "1 new of 2 sentences"]
 }
+
+test "an entry has at most five other words" {
+  (entry, count) = each(
+    ("At least 12 people so far.", "1 new of 1 sentence"),
+    ("At least 12 local people so far.", "2 new of 2 sentences"),
+  )
+  expect listing(open_story(["Deaths ¶ {entry}"])) == ["A reports", count]
+}

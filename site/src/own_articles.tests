@@ -59,11 +59,11 @@ pub fn remove_at(tab: BrowserTab, address: Str) {
   tab.click("Remove it")
 }
 
-// Opens "My articles" with up to three texts on one story, from the outlets A, B and C, an hour
+// Opens "My articles" with up to four texts on one story, from the outlets A to D, an hour
 // apart. A "¶" stands for a blank line. `read` has the outlets to mark as read.
 pub fn open_story(texts: [Str], read: [Str] = []) -> BrowserTab {
   tab = open_with(List.filled_by(texts.size, i => {
-    report("Crash", ["A", "B", "C"][i], "05 0{i}:00", texts[i].replace(" ¶ ", "\n\n"))
+    report("Crash", ["A", "B", "C", "D"][i], "05 0{i}:00", texts[i].replace(" ¶ ", "\n\n"))
   }))
 
   for outlet in read { tab.click("Mark read: {outlet} reports") }

@@ -18,3 +18,14 @@ test "another aside can still be cut, and a source can still be moved" {
   tab = open_story([seen, text], read: ["A"])
   expect listing(tab) == [] and tab.is_visible("1 article with nothing to add")
 }
+
+test "nothing is cut from a sentence of more than twelve clauses" {
+  (start, shown) = each(("ladders", ""), ("ladders, axes", "B reports, 1 new of 1 sentence"))
+  rest = "lamps, pumps, saws, jacks, tents, boots, masks, maps, flares, radios and food."
+  tab = open_story(
+    ["Crews brought {start}, ropes, {rest}", "Crews brought {start}, {rest}"],
+    read: ["A"],
+  )
+  expect listing(tab).join(", ") == shown
+  expect tab.is_visible("1 article with nothing to add") == shown.is_empty()
+}

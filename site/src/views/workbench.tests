@@ -1,4 +1,5 @@
 import test_tabs { css, open_tab }
+import ../own_articles { open_story }
 
 with test_tabs
 
@@ -10,6 +11,34 @@ test "the example has one of everything" {
   expect tab.texts(css(".count")) == ["4 new of 6 sentences"]
   expect tab.texts(css(".note b")) == ["Reversal", "Different wording", "Changed figure"]
   expect tab.texts(css("mark.changed strong")) == ["aren’t", "13"]
+}
+
+test "a note and a dimmed sentence's card name the first text, with no time" {
+  tab = open_tab("/try")
+  tab.type(first, "It rained. The toll is 12.")
+  tab.type(second, "It rained. The toll is 3.")
+  expect tab.texts(css(".note b, .note a, .update")) == ["Changed figure", "the first text"]
+  tab.hover(css("a.repeat"))
+  test_tabs.wait(1s)
+  expect tab.texts(css(".sighting small")) == ["You read this in the first text"]
+}
+
+test "a sentence that shares just 65% of its words has a note in an article, but not here" {
+  start =
+    "Crews brought # ladders, ropes, lamps, pumps, saws, jacks, tents, boots, masks, maps, flares"
+  seen = "{start.replace("#", "12")}, hot tea, dry socks, fresh bread, jam."
+  (end, is_closer) = each(
+    ("cold milk, thick coats, green apples, soup", false),
+    ("cold milk, thick coats, green apples", true),
+  )
+  text = "{start.replace("#", "15")}, {end}."
+  expect open_story([seen, text], read: ["A"]).texts(css(".flag")) == ["1 changed figure"]
+  tab = open_tab("/try")
+  tab.type(first, seen)
+  tab.type(second, text)
+  expect tab.texts(css(".copy mark")) == [text]
+  expect tab.texts(css(".flag, .note b")).join(", ")
+    == if is_closer { "1 changed figure, Changed figure" } else { "" }
 }
 
 fn is_dimmed(text: Str, seen: Str) -> Bool {
