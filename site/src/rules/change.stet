@@ -3,7 +3,7 @@
 import ./number { Number, are_same }
 import ./phrases
 import ./sentence { Sentence }
-import ./toll { Toll }
+import ./toll { Counted, Toll }
 
 pub type Change = figure | negation | wording | earlier_figure | earlier_negation
 
@@ -33,39 +33,51 @@ pub fn resemblance(a: Sentence, b: Sentence) -> Int {
 
 // With no figure or negation, "The driver was killed" is still like "The driver was hurt".
 fn give_different_tolls(a: Sentence, b: Sentence) -> Bool {
-  not toll.may_be_same(a.tolls, b.tolls)
+  both_name_tolls(a, b)
+    and not a.tolls.any(it => b.tolls.has(it))
     and (a.terms.any(term => term.is_fact()) or b.terms.any(term => term.is_fact()))
+}
+
+// The figures and negations to compare: all of them, or only those that may count one toll.
+type Scope = whole | only(Toll)
+
+// Sentences that both name tolls are compared on each that they share, leaving the others aside.
+// Any other two are compared whole.
+fn scopes(a: Sentence, b: Sentence) -> List<Scope> {
+  if not both_name_tolls(a, b) { return [:whole] }
+  a.tolls.filter(it => b.tolls.has(it)).map(it => :only(it))
+}
+
+fn both_name_tolls(a: Sentence, b: Sentence) -> Bool {
+  not a.tolls.is_empty() and not b.tolls.is_empty()
+}
+
+fn Scope.covers(self, counted: Counted) -> Bool {
+  :only(toll) = self else return true
+  counted.may_be(:known(toll))
 }
 
 // `is_earlier` says that `sentence` was first reported before the one that she has seen.
 pub fn between(seen: Sentence, sentence: Sentence, is_earlier: Bool = false) -> Change {
-  if differ(seen, sentence, tolls => is_reversed(seen, sentence, tolls)) {
-    return if is_earlier { :earlier_negation } else { :negation }
+  shared = scopes(seen, sentence)
+  if shared.any(scope => is_reversed(seen, sentence, scope)) {
+    if is_earlier { :earlier_negation } else { :negation }
+  } else if shared.any(scope => has_changed_figure(seen, sentence, scope)) {
+    if is_earlier { :earlier_figure } else { :figure }
+  } else {
+    :wording
   }
-
-  if not differ(seen, sentence, tolls => has_changed_figure(seen, sentence, tolls)) {
-    return :wording
-  }
-
-  if is_earlier { :earlier_figure } else { :figure }
 }
 
-// Sentences that both name tolls are compared on each that they share, leaving the others aside.
-// Any other two are compared whole, which `differ_on` does if it's given no toll.
-fn differ(a: Sentence, b: Sentence, differ_on: fn([Toll]) -> Bool) -> Bool {
-  if a.tolls.is_empty() or b.tolls.is_empty() { return differ_on([]) }
-  a.tolls.any(it => b.tolls.has(it) and differ_on([it]))
-}
-
-fn is_reversed(seen: Sentence, sentence: Sentence, tolls: [Toll]) -> Bool {
-  negations_on(seen, tolls, sentence) != negations_on(sentence, tolls, seen)
+fn is_reversed(seen: Sentence, sentence: Sentence, scope: Scope) -> Bool {
+  negation_count(seen, scope, sentence) != negation_count(sentence, scope, seen)
 }
 
 // A negation in an extra clause at the end is about something that `other` doesn't say.
-fn negations_on(sentence: Sentence, tolls: [Toll], other: Sentence) -> Int {
+fn negation_count(sentence: Sentence, scope: Scope, other: Sentence) -> Int {
   if sentence.denials.is_empty() { return 0 }
   end = phrases.start_of_extras(sentence.phrases, other.plain_words, other.tolls)
-  sentence.denials.count(it => it.position < end and toll.may_be_same(it.tolls, tolls))
+  sentence.denials.count(it => it.position < end and scope.covers(it.counted))
 }
 
 // Whether two sentences are about the same thing, and differ in just the way that `how` says.
@@ -73,13 +85,14 @@ pub fn is_close(a: Sentence, b: Sentence, how: Change) -> Bool {
   resemblance(a, b) >= least_resemblance and between(a, b) == how
 }
 
-fn has_changed_figure(seen: Sentence, sentence: Sentence, tolls: [Toll]) -> Bool {
-  if tolls.is_empty() { return has_changed_number(seen.numbers, sentence.numbers) }
-  has_changed_number(numbers_on(seen, tolls), numbers_on(sentence, tolls))
+fn has_changed_figure(seen: Sentence, sentence: Sentence, scope: Scope) -> Bool {
+  // This only saves copying them, since thousands of pairs may be compared.
+  if scope == :whole { return has_changed_number(seen.numbers, sentence.numbers) }
+  has_changed_number(numbers_within(seen, scope), numbers_within(sentence, scope))
 }
 
-fn numbers_on(sentence: Sentence, tolls: [Toll]) -> List<Number> {
-  sentence.numbers.filter(it => toll.may_be_same(it.tolls, tolls))
+fn numbers_within(sentence: Sentence, scope: Scope) -> List<Number> {
+  sentence.numbers.filter(it => scope.covers(it.counted))
 }
 
 // A figure that's only added or cut is a detail, and not a correction.

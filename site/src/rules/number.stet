@@ -1,11 +1,10 @@
 // The numbers in a sentence, and where each one stands.
 import ./phrases { Phrase }
 import ./terms { Term }
-import ./toll { Toll }
+import ./toll { Counted }
 
-// `before` and `after` are the words on each side of it, where there are any. `tolls` are those
-// that its phrase names.
-pub data Number { text: Text, before: Text?, after: Text?, tolls: List<Toll> }
+// `before` and `after` are the words on each side of it, where there are any.
+pub data Number { text: Text, before: Text?, after: Text?, counted: Counted }
 
 // Figures that stand side by side make one number, as in "two hundred". `parts` have to be the
 // phrases of `terms`.
@@ -18,7 +17,7 @@ pub fn numbers_in(terms: [Term], parts: [Phrase]) -> List<Number> {
         text: "",
         before: terms.get(i - 1).map(it => it.text),
         after: none,
-        tolls: phrases.tolls_at(parts, i),
+        counted: phrases.counted_at(parts, i),
       })
     }
 
@@ -30,7 +29,7 @@ pub fn numbers_in(terms: [Term], parts: [Phrase]) -> List<Number> {
   found
 }
 
-pub fn Number.may_count_same(self, other: Number) -> Bool { toll.may_be_same(@tolls, other.tolls) }
+pub fn Number.may_count_same(self, other: Number) -> Bool { @counted.may_be(other.counted) }
 
 // The 12 of "12 killed" isn't the 12 of "12 injured".
 fn Number.is_same(self, other: Number) -> Bool { @text == other.text and @may_count_same(other) }

@@ -2,17 +2,17 @@
 // Only labels, notes and dates go by this, so it can part more freely than clauses.stet.
 import ./clauses { Clause }
 import ./terms { Term }
-import ./toll { Toll }
+import ./toll { Counted, Toll }
 import ./vocabulary
 
 pub data Phrase {
   end: Int,  // The position in the sentence after its last term.
   // What it's about: its plain words, apart from any that only link it or qualify a figure.
   words: List<Text>,
-  tolls: List<Toll>,
+  toll: Toll?,  // It names one at most, since a second starts another phrase.
   // Those of each that no earlier phrase has, leaving out words such as "is".
   new_words: List<Text>,
-  new_tolls: List<Toll>,
+  new_toll: Toll?,
   // Whether it only says who said what came before it.
   is_source: Bool,
 }
@@ -22,14 +22,14 @@ pub fn split(parts: [Clause]) -> List<Phrase> {
   for i, run in runs(parts) {
     end += run.size
     words = run.filter(is_telling).map(term => term.text)
-    tolls = toll.named_in(run)
+    named = toll.named_in(run).first()
     new_words =
       words.filter(word => not earlier_words.has(word) and not vocabulary.is_auxiliary(word))
-    new_tolls = tolls.filter(it => not earlier_tolls.has(it))
+    new_toll = if earlier_tolls.any(it => named == it) { none } else { named }
     for word in new_words { earlier_words.add(word) }
-    earlier_tolls.extend(new_tolls)
+    if new_toll is some(it) { earlier_tolls.push(it) }
     is_source = i > 0 and names_a_source(run)
-    found.push(Phrase { end, words, tolls, new_words, new_tolls, is_source })
+    found.push(Phrase { end, words, toll: named, new_words, new_toll, is_source })
   }
 
   found
@@ -92,7 +92,7 @@ fn are_among(own: [Phrase], others: [Phrase]) -> Bool {
 pub fn start_of_extras(own: [Phrase], words: Set<Text>, tolls: [Toll]) -> Int {
   for i, phrase in reverse own {
     is_shared = phrase.new_words.any(it => words.has(it))
-      or phrase.new_tolls.any(it => tolls.has(it))
+      or (phrase.new_toll is some(named) and tolls.has(named))
       or phrase.words.all(it => words.has(it))
     if i == 0 or (is_shared and not phrase.is_source) { return phrase.end }
   }
@@ -100,20 +100,21 @@ pub fn start_of_extras(own: [Phrase], words: Set<Text>, tolls: [Toll]) -> Int {
   0
 }
 
-// The tolls of the phrase that has the term at `position`.
-pub fn tolls_at(all: [Phrase], position: Int) -> [Toll] {
-  all[all.partition_point(it => it.end <= position)].tolls
+// What the figure or the negation at `position` counts.
+pub fn counted_at(all: [Phrase], position: Int) -> Counted {
+  named = all[all.partition_point(it => it.end <= position)].toll else return :unknown
+  :known(named)
 }
 
-// Where a negation stands in its sentence, and the tolls that its phrase names.
-pub data Denial { position: Int, tolls: List<Toll> }
+// Where a negation stands in its sentence, and what it counts.
+pub data Denial { position: Int, counted: Counted }
 
 // `all` have to be the phrases of `terms`.
 pub fn denials_in(terms: [Term], all: [Phrase]) -> List<Denial> {
   var found = List<Denial>()
   for position, term in terms {
     if term.kind == :negation {
-      found.push(Denial { position, tolls: tolls_at(all, position) })
+      found.push(Denial { position, counted: counted_at(all, position) })
     }
   }
 

@@ -26,7 +26,10 @@ pub fn named_by(word: Str) -> Toll? {
   }
 }
 
-// Words that name no toll may be about any, since they may use a word that isn't known here.
-pub fn may_be_same(a: [Toll], b: [Toll]) -> Bool {
-  a.is_empty() or b.is_empty() or a.any(toll => b.has(toll))
+// What a figure or a negation counts. It's unknown if its phrase names no toll.
+pub type Counted = known(Toll) | unknown
+
+// An unknown one may be any, since its phrase may use a word that isn't known here.
+pub fn Counted.may_be(self, other: Counted) -> Bool {
+  self == :unknown or other == :unknown or self == other
 }
