@@ -151,7 +151,8 @@ test "the sketches rule out no pair of the day's sentences that a look at their 
       }
 
       percent = 200 * shared / max(a.plain_words.size + b.plain_words.size, 1)
-      expect change.resemblance(a, b) == if percent < 65 { 0 } else { percent }
+      expect change.resemblance(a, b) == percent
+      expect change.closeness(a, b) == if percent < 65 { none } else { some(percent) }
       if a.terms.all(term => b.terms.has(term)) {
         expect a.sketch.surely_missing_from(b.sketch) == 0
       }

@@ -13,22 +13,33 @@ pub fn Change.is_correction(self) -> Bool { self is :figure | :negation }
 pub fn Change.is_superseded(self) -> Bool { self is :earlier_figure | :earlier_negation }
 
 // Below this, two sentences are taken to be about different things.
-pub const least_resemblance = 65
+const least_resemblance = 65
 
-// The percentage of their words that two sentences share, leaving out figures and negations. It's
-// 0 if they're about different things.
+// The percentage of their words that two sentences share, leaving out figures and negations.
 pub fn resemblance(a: Sentence, b: Sentence) -> Int {
-  total = a.plain_words.size + b.plain_words.size
-  if total == 0 { return 0 }
-  most_shared = a.plain_words.size - a.sketch.surely_missing_from(b.sketch)
-  if 200 * most_shared < least_resemblance * total { return 0 }
-  if give_different_tolls(a, b) { return 0 }
   var shared = 0
   for word in a.plain_words {
     if b.plain_words.has(word) { shared += 1 }
   }
 
-  if 200 * shared < least_resemblance * total { 0 } else { 200 * shared / total }
+  if shared == 0 { 0 } else { 200 * shared / (a.plain_words.size + b.plain_words.size) }
+}
+
+// The resemblance of two sentences that are about the same thing, and none for any other two.
+pub fn closeness(a: Sentence, b: Sentence) -> Int? {
+  if surely_share_too_little(a, b) or give_different_tolls(a, b) { return none }
+  percent = resemblance(a, b)
+  if percent < least_resemblance { none } else { percent }
+}
+
+pub fn are_close(a: Sentence, b: Sentence) -> Bool { closeness(a, b) is not none }
+
+pub fn are_barely_close(a: Sentence, b: Sentence) -> Bool { closeness(a, b) == least_resemblance }
+
+// A quick look at the sketches, which rules out most pairs and never one that's close.
+fn surely_share_too_little(a: Sentence, b: Sentence) -> Bool {
+  most_shared = a.plain_words.size - a.sketch.surely_missing_from(b.sketch)
+  200 * most_shared < least_resemblance * (a.plain_words.size + b.plain_words.size)
 }
 
 // With no figure or negation, "The driver was killed" is still like "The driver was hurt".
@@ -81,8 +92,8 @@ fn negation_count(sentence: Sentence, scope: Scope, other: Sentence) -> Int {
 }
 
 // Whether two sentences are about the same thing, and differ in just the way that `how` says.
-pub fn is_close(a: Sentence, b: Sentence, how: Change) -> Bool {
-  resemblance(a, b) >= least_resemblance and between(a, b) == how
+pub fn differ_in(a: Sentence, b: Sentence, how: Change) -> Bool {
+  are_close(a, b) and between(a, b) == how
 }
 
 fn has_changed_figure(seen: Sentence, sentence: Sentence, scope: Scope) -> Bool {

@@ -91,7 +91,7 @@ fn Figure.was_changed(edit self, versions: [Version]) -> Bool {
     other = versions[@compared]
     @is_changed = not @number.is_kept_by(other.sentence.numbers)
       and other.reported > own.reported
-      and change.is_close(own.sentence, other.sentence, :figure)
+      and change.differ_in(own.sentence, other.sentence, :figure)
       and other.sentence.numbers.any(it => it.may_count_same(@number))
     @compared += 1
   }
@@ -102,5 +102,5 @@ fn Figure.was_changed(edit self, versions: [Version]) -> Bool {
 // Whether `sentence` gives this figure again, in much the same words as `original`.
 fn Figure.comes_back(self, sentence: Sentence, original: Sentence) -> Bool {
   (are_same(original.numbers, sentence.numbers) or @number.is_kept_by(sentence.numbers))
-    and change.is_close(original, sentence, :wording)
+    and change.differ_in(original, sentence, :wording)
 }

@@ -106,10 +106,10 @@ fn closest(sentence: Sentence, reported: Str, known: [read Article]) -> (Source,
   }
 
   var best: (Source, Change)? = none
-  var best_resemblance = change.least_resemblance, best_reported = ""
+  var best_resemblance = 0, best_reported = ""
   for article in known {
     for position, other in article.body.sentences {
-      resemblance = change.resemblance(sentence, other)
+      resemblance = change.closeness(sentence, other) else continue
       if resemblance < best_resemblance { continue }
       other_reported = article.first_reported(other)
       if resemblance > best_resemblance or other_reported > best_reported {
@@ -136,7 +136,7 @@ fn later_version(sentence: Sentence, reported: Str, known: [read Article]) -> (S
     if article.filed <= last_reported { continue }
     for position, other in article.body.sentences {
       if not have_same_subject(sentence.phrases, other.phrases) { continue }
-      if change.resemblance(sentence, other) < change.least_resemblance { continue }
+      if not change.are_close(sentence, other) { continue }
       how = change.between(other, sentence, is_earlier: true)
       if how.is_superseded() and article.first_reported(other) > last_reported {
         last = (Source { article: article.id, position }, how)

@@ -125,7 +125,7 @@ fn version_of(sentence: Sentence, article: Article) -> Version {
 // Whether `later`, which is in the article `source`, overtakes `own`.
 fn overtakes(later: Sentence, source: Article, own: Version) -> Bool {
   source.topic == own.topic
-    and change.resemblance(later, own.sentence) >= change.least_resemblance
+    and change.are_close(later, own.sentence)
     and source.first_reported(later) > own.reported
     and change.between(own.sentence, later).is_correction()
 }

@@ -12,12 +12,13 @@ import ./placed { EndPrint, Placed }
 import ./reading
 
 // `read` has to be the articles that `entry` was judged against, and `edition` is where to look for
-// later reports.
+// later reports. `link` leads to a sentence that she has read, and `place` names its article.
 pub view Annotated(
   entry: Entry,
   read: [Article],
   edition: [Article],
   link: fn(Source) -> Href,
+  place: fn(Article) -> Text,
   spotlight: Int? = none,
 ) {
   live later = updates.notes(entry.article, edition, read)
@@ -37,6 +38,7 @@ pub view Annotated(
                   is_overtaken={@later[i] is not none}
                   read={read}
                   link={link}
+                  place={place}
                 />
               }
             </Placed>
@@ -49,7 +51,7 @@ pub view Annotated(
                 title={note_title(how)}
                 pen={tone(entry.verdicts[i])}
                 sentence={body.sentences[i]}
-                original={look_up(source, read)}
+                original={look_up(source, read, place)}
                 href={link(source)}
               />
             }
@@ -69,6 +71,7 @@ view Judged(
   is_overtaken: Bool,
   read: [Article],
   link: fn(Source) -> Href,
+  place: fn(Article) -> Text,
 ) {
   sentence = entry.article.body.sentences[position]
   verdict = entry.verdicts[position]
@@ -76,29 +79,21 @@ view Judged(
   match verdict {
     :fresh => <mark class="fresh" class.overtaken={is_overtaken}>{run.text(sentence)}</mark>
     :revised(source, _) => <mark class={tone(verdict)} class.overtaken={is_overtaken}>
-      <Compared sentence={sentence} other={look_up(source, read).sentence} run={run}/>
+      <Compared sentence={sentence} other={look_up(source, read, place).sentence} run={run}/>
     </mark>
     :repeat(source) => <Repeat
       text={run.text(sentence)}
-      original={look_up(source, read)}
+      original={look_up(source, read, place)}
       href={link(source)}
     />
   }
 }
 
-data Original { outlet: Text, filed: Text, sentence: Sentence }
+data Original { place: Text, sentence: Sentence }
 
-fn look_up(source: Source, read: [Article]) -> Original {
+fn look_up(source: Source, read: [Article], place: fn(Article) -> Text) -> Original {
   article = read.first_where(it => it.id == source.article) else panic("the source isn't read")
-  Original {
-    outlet: article.outlet,
-    filed: article.filed,
-    sentence: article.body.sentences[source.position],
-  }
-}
-
-fn Original.place(self) -> Text {
-  if @filed.is_empty() { @outlet } else { "{@outlet}, {shown_time(@filed)}" }
+  Original { place: place(article), sentence: article.body.sentences[source.position] }
 }
 
 table note_title(how: Change) -> Str {
@@ -113,7 +108,7 @@ view Repeat(text: Str, original: Original, href: Href) {
   <tooltips.HoverCard popup_label="Where you saw it" delay={350ms}>
     view label() { <a class="repeat" href={href}>{text}</a> }
     <span class="sighting">
-      <small>"You read this in {original.place()}"</small>
+      <small>"You read this in {original.place}"</small>
       <q>{original.sentence.text}</q>
     </span>
   </tooltips.HoverCard>
@@ -125,7 +120,7 @@ view Note(title: Str, pen: Literal, sentence: Sentence, original: Original, href
     <span class="before">
       "You read: " <Compared sentence={original.sentence} other={sentence}/>
     </span>
-    <a href={href}>{original.place()}</a>
+    <a href={href}>{original.place}</a>
   </aside>
 }
 

@@ -7,7 +7,7 @@ import widgets/toasts
 import ../clippings
 import ../collections
 import ../reader
-import ../rules/article { Article }
+import ../rules/article { Article, shown_time }
 import ../rules/novelty { Source }
 import ../rules/ranking
 import ./annotated { Annotated }
@@ -18,6 +18,8 @@ import ./plain_text { PlainText }
 pub fn address(source: Source) -> Href { sentence_address(source.article, source.position) }
 
 pub fn sentence_address(id: Str, position: Int) -> Href { "/articles/{id}?sentence={position}" }
+
+pub fn place(article: Article) -> Text { "{article.outlet}, {shown_time(article.filed)}" }
 
 pub view Reading(id: Text, sentence: Int? = none) at "/articles/{id}" in Layout {
   if reader.articles.first_where(it => it.id == id) is some(article) {
@@ -86,6 +88,7 @@ view Unread(article: Article, spotlight: Int?) {
     read={reader.read}
     edition={reader.articles}
     link={address}
+    place={place}
     spotlight={spotlight}
   />
   <footer>

@@ -30,7 +30,13 @@ pub view CurrentStep(entry: Entry) {
   <li class="step current" id="current" tabindex="-1">
     <Heading entry={entry}/>
     <div class="text">
-      <Annotated entry={entry} read={reader.read} edition={reader.articles} link={reading.address}/>
+      <Annotated
+        entry={entry}
+        read={reader.read}
+        edition={reader.articles}
+        link={reading.address}
+        place={reading.place}
+      />
       <footer>
         <button
           class="primary"

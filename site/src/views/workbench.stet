@@ -3,9 +3,9 @@ import json { Json }
 import router
 import storage
 import widgets/dialog
-import ../rules/article { Article, Body }
+import ../rules/article { Article }
 import ../rules/novelty { Source }
-import ../rules/ranking
+import ../rules/pasted
 import ./annotated { Annotated }
 import ./layout { Layout }
 import ./parts { Legend, Tally }
@@ -33,19 +33,9 @@ live saved = storage.slot("texts", example)
 live texts = @saved.value
 live is_too_long = max(@texts.seen.char_count(), @texts.next.char_count()) > most_characters
 
-fn pasted(name: Str, text: Str) -> Article {
-  Article {
-    id: name,
-    text_id: name,
-    topic: "",
-    outlet: name,
-    filed: "",
-    headline: "",
-    body: Body(text),
-  }
-}
-
 fn address(source: Source) -> Href { "/try?sentence={source.position}#spotlight" }
+
+fn place(text: Article) -> Text { text.headline }
 
 pub view Workbench(sentence: Int? = none) at "/try" in Layout {
   // The outline was for the text as it stood, so it goes when that's edited.
@@ -100,8 +90,8 @@ pub view Workbench(sentence: Int? = none) at "/try" in Layout {
 }
 
 view Comparison(spotlight: Int?) {
-  live seen = pasted("the first text", @texts.seen)
-  live next = ranking.assess(pasted("the second text", @texts.next), [@seen])
+  live seen = pasted.as_article("the first text", @texts.seen)
+  live next = pasted.assess(pasted.as_article("the second text", @texts.next), @seen)
 
   <section class="result">
     <header>
@@ -109,7 +99,7 @@ view Comparison(spotlight: Int?) {
       <Legend/>
     </header>
     if @texts.next.is_blank() { <p class="muted">"Write something in the second box."</p> }
-    <Annotated entry={@next} read={[@seen]} edition={[]} link={address}/>
+    <Annotated entry={@next} read={[@seen]} edition={[]} link={address} place={place}/>
     if spotlight is not none {
       <h2>"Where you saw it"</h2>
       <PlainText body={@seen.body} spotlight={spotlight}/>
