@@ -3,6 +3,7 @@ import ./article { Article }
 import ./change { Change }
 import ./phrases { have_same_subject }
 import ./sentence { Sentence }
+import ./version { Version, version_of }
 
 // A sentence of an article that has been read. Only this file can make one, so a screen can't pass
 // on one that's been altered.
@@ -47,22 +48,17 @@ spec fn is_in(source: Source, article: Article) -> Bool {
   article.id == source.article and 0 <= source.position < article.body.sentences.size
 }
 
-// `topic` is the sentence's story, and `reported` is the time when it was first reported.
-pub fn judge(sentence: Sentence, topic: Str, reported: Str, read: [Article]) -> Verdict {
-  claim result.is_new() == not is_seen(sentence, topic, read)
-  claim if result is :repeat(source) { is_original(source, sentence, topic, read) }
+pub fn judge(own: Version, read: [Article]) -> Verdict {
+  claim result.is_new() == not is_seen(own.sentence, own.topic, read)
+  claim if result is :repeat(source) { is_original(source, own.sentence, own.topic, read) }
   claim if result is :revised(source, _) {
-    any article in read { article.topic == topic and is_in(source, article) }
+    any article in read { article.topic == own.topic and is_in(source, article) }
   }
 
-  known = on_story(topic, read)
-  if first_sighting(sentence, known) is some(source) { return :repeat(source) }
-  (source, how) = closest(sentence, reported, known) else return :fresh
-  if how.is_correction() and later_version(sentence, reported, known) is some((later, earlier)) {
-    return :revised(later, earlier)
-  }
-
-  :revised(source, how)
+  known = on_story(own.topic, read)
+  if first_sighting(own.sentence, known) is some(source) { return :repeat(source) }
+  seen = counterpart(own, known) else return :fresh
+  :revised(seen.source, own.change_from(seen.version))
 }
 
 pub fn has_seen(sentence: Sentence, topic: Str, read: [Article]) -> Bool {
@@ -98,25 +94,45 @@ fn first_sighting(sentence: Sentence, known: [read Article]) -> Source? {
   none
 }
 
-// Of equally close sentences this takes the last to be reported, so that a figure is compared with
-// the most recent one that she knows.
-fn closest(sentence: Sentence, reported: Str, known: [read Article]) -> (Source, Change)? {
-  claim if result is some((source, _)) {
-    any article in known { is_in(source, article) }
+// A version that she has read, and where she read it.
+data Seen { version: Version, source: Source }
+
+fn seen_at(article: Article, position: Int) -> Seen {
+  Seen {
+    version: version_of(article.body.sentences[position], article),
+    source: Source { article: article.id, position },
+  }
+}
+
+// What a new sentence is labeled by and shown beside. That's the closest that she has read, unless
+// it would pass for a correction of that when she has already read a later version.
+fn counterpart(own: Version, known: [read Article]) -> Seen? {
+  claim if result is some(seen) {
+    any article in known { is_in(seen.source, article) }
   }
 
-  var best: (Source, Change)? = none
-  var best_resemblance = 0, best_reported = ""
+  nearest = try closest(own, known)
+  if not own.change_from(nearest.version).is_correction() { return nearest }
+  last_to_overtake(own, known) else nearest
+}
+
+// Of equally close sentences this takes the last to be reported, so that a figure is compared with
+// the most recent one that she knows.
+fn closest(own: Version, known: [read Article]) -> Seen? {
+  claim if result is some(seen) {
+    any article in known { is_in(seen.source, article) }
+  }
+
+  var best: Seen? = none, best_closeness = 0, best_reported = ""
   for article in known {
     for position, other in article.body.sentences {
-      resemblance = change.closeness(sentence, other) else continue
-      if resemblance < best_resemblance { continue }
-      other_reported = article.first_reported(other)
-      if resemblance > best_resemblance or other_reported > best_reported {
-        how = change.between(other, sentence, is_earlier: reported < other_reported)
-        best = (Source { article: article.id, position }, how)
-        best_resemblance = resemblance
-        best_reported = other_reported
+      closeness = change.closeness(own.sentence, other) else continue
+      if closeness < best_closeness { continue }
+      reported = article.first_reported(other)
+      if closeness > best_closeness or reported > best_reported {
+        best = seen_at(article, position)
+        best_closeness = closeness
+        best_reported = reported
       }
     }
   }
@@ -126,20 +142,21 @@ fn closest(sentence: Sentence, reported: Str, known: [read Article]) -> (Source,
 
 // The last sentence that she has read which overtakes this one, and is surely about the same thing.
 // It needn't be the closest in wording, since it may name a source or say more.
-fn later_version(sentence: Sentence, reported: Str, known: [read Article]) -> (Source, Change)? {
-  claim if result is some((source, how)) {
-    how.is_superseded() and any article in known { is_in(source, article) }
+fn last_to_overtake(own: Version, known: [read Article]) -> Seen? {
+  claim if result is some(seen) {
+    own.change_from(seen.version).is_superseded()
+      and any article in known { is_in(seen.source, article) }
   }
 
-  var last: (Source, Change)? = none, last_reported = reported
+  var last: Seen? = none, last_reported = own.reported
   for article in known {
+    // No sentence is dated after its article, so this one has nothing later and needn't be read.
     if article.filed <= last_reported { continue }
     for position, other in article.body.sentences {
-      if not have_same_subject(sentence.phrases, other.phrases) { continue }
-      if not change.are_close(sentence, other) { continue }
-      how = change.between(other, sentence, is_earlier: true)
-      if how.is_superseded() and article.first_reported(other) > last_reported {
-        last = (Source { article: article.id, position }, how)
+      if have_same_subject(own.sentence.phrases, other.phrases)
+          and own.is_overtaken_by(other, article)
+          and article.first_reported(other) > last_reported {
+        last = seen_at(article, position)
         last_reported = article.first_reported(other)
       }
     }

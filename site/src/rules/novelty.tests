@@ -1,7 +1,8 @@
 import ./samples { Line, generated, sample }
 
 fn verdict(text: Str, read: [Article], filed: Str = "18:00") -> Verdict {
-  judge(Sentence(text), "Bridge", filed, read)
+  sentence = Sentence(text)
+  judge(Version { sentence, topic: "Bridge", reported: filed }, read)
 }
 
 fn wire() -> Article {
@@ -74,7 +75,7 @@ fn told(telling: Telling, line: Str, hour: Int) -> Article {
 }
 
 fn verdict_on(article: Article, read: [Article]) -> Verdict {
-  judge(article.body.sentences[0], article.topic, article.filed, read)
+  judge(version_of(article.body.sentences[0], article), read)
 }
 
 test "a figure is a correction just when she has read no later one, however they were told" (

@@ -3,6 +3,7 @@ import ./article { Article }
 import ./change { Change }
 import ./novelty { Verdict }
 import ./sentence { Sentence }
+import ./version { version_of }
 
 // A changed figure or negation corrects something that she believes, so it counts as this many
 // ordinary new sentences.
@@ -64,7 +65,7 @@ pub fn assess(article: Article, read: [Article]) -> Entry {
   Entry {
     article,
     verdicts: article.body.sentences.map(
-      sentence => novelty.judge(sentence, article.topic, article.first_reported(sentence), read)
+      sentence => novelty.judge(version_of(sentence, article), read)
     ),
   }
 }

@@ -3,6 +3,7 @@ import ./article { Article }
 import ./change
 import ./novelty { has_seen, is_seen }
 import ./sentence { Sentence }
+import ./version { Version, version_of }
 
 // The latest version of a sentence, and where that was first reported.
 pub type Update {
@@ -115,25 +116,12 @@ fn unread_update(
   if has_seen(update.latest, article.topic, read) { none } else { update }
 }
 
-// A sentence, with its story and the time when it was first reported.
-data Version { sentence: Sentence, topic: Text, reported: Text }
-
-fn version_of(sentence: Sentence, article: Article) -> Version {
-  Version { sentence, topic: article.topic, reported: article.first_reported(sentence) }
-}
-
-// Whether `later`, which is in the article `source`, overtakes `own`.
-fn overtakes(later: Sentence, source: Article, own: Version) -> Bool {
-  source.topic == own.topic
-    and change.are_close(later, own.sentence)
-    and source.first_reported(later) > own.reported
-    and change.between(own.sentence, later).is_correction()
-}
-
 // Whether anything in the edition overtakes a sentence of `article`.
 spec fn is_overtaken(sentence: Sentence, article: Article, edition: [Article]) -> Bool {
   any source in edition {
-    any later in source.body.sentences { overtakes(later, source, version_of(sentence, article)) }
+    any later in source.body.sentences {
+      version_of(sentence, article).is_overtaken_by(later, source)
+    }
   }
 }
 
@@ -175,14 +163,14 @@ fn overtaking(own: Version, edition: [Article]) -> List<Version> {
   claim every version in result {
     any source in edition {
       any later in source.body.sentences {
-        overtakes(later, source, own) and identical(version, version_of(later, source))
+        own.is_overtaken_by(later, source) and identical(version, version_of(later, source))
       }
     }
   }
 
   claim every source in edition {
     every later in source.body.sentences {
-      if overtakes(later, source, own) {
+      if own.is_overtaken_by(later, source) {
         any version in result { version.reported == source.first_reported(later) }
       }
     }
@@ -191,7 +179,7 @@ fn overtaking(own: Version, edition: [Article]) -> List<Version> {
   var found = List<Version>()
   for source in edition {
     for later in source.body.sentences {
-      if overtakes(later, source, own) { found.push(version_of(later, source)) }
+      if own.is_overtaken_by(later, source) { found.push(version_of(later, source)) }
     }
   }
 
