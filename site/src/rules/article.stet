@@ -14,7 +14,7 @@ pub data Article {
   headline: Text,
   body: Body,
   // For each sentence that another article had first, the time that dating.stet gives it.
-  borrowed: Map<Text, Text> = Map(),
+  earlier_dates: Map<Text, Text> = Map(),
 }
 
 // A time of filing as she sees it, such as "06:05" or "5 January 2027, 06:05".
@@ -27,7 +27,7 @@ pub fn shown_time(filed: Str) -> Text {
 // When a sentence of this article was first reported. A late article may still have an old figure,
 // so this is what says which of two versions is the newer.
 pub fn Article.first_reported(self, sentence: Sentence) -> Str {
-  @borrowed.get(sentence.text) else @filed
+  @earlier_dates.get(sentence.text) else @filed
 }
 
 pub fn Article.reports(self, sentence: Sentence) -> Bool { @position_of(sentence) is not none }

@@ -27,20 +27,19 @@ pub fn resemblance(a: Sentence, b: Sentence) -> Int {
 
 // The resemblance of two sentences that are about the same thing, and none for any other two.
 pub fn closeness(a: Sentence, b: Sentence) -> Int? {
-  if surely_share_too_little(a, b) or give_different_tolls(a, b) { return none }
+  // A look at the sketches rules out most pairs, and never one that's close.
+  most_shared = a.plain_words.size - a.sketch.surely_missing_from(b.sketch)
+  total = a.plain_words.size + b.plain_words.size
+  if 200 * most_shared < least_resemblance * total { return none }
+
+  if give_different_tolls(a, b) { return none }
   percent = resemblance(a, b)
   if percent < least_resemblance { none } else { percent }
 }
 
-pub fn are_close(a: Sentence, b: Sentence) -> Bool { closeness(a, b) is not none }
+pub inline fn are_close(a: Sentence, b: Sentence) -> Bool { closeness(a, b) is not none }
 
 pub fn are_barely_close(a: Sentence, b: Sentence) -> Bool { closeness(a, b) == least_resemblance }
-
-// A quick look at the sketches, which rules out most pairs and never one that's close.
-fn surely_share_too_little(a: Sentence, b: Sentence) -> Bool {
-  most_shared = a.plain_words.size - a.sketch.surely_missing_from(b.sketch)
-  200 * most_shared < least_resemblance * (a.plain_words.size + b.plain_words.size)
-}
 
 // With no figure or negation, "The driver was killed" is still like "The driver was hurt".
 fn give_different_tolls(a: Sentence, b: Sentence) -> Bool {

@@ -91,5 +91,5 @@ test "all three reports have to be on one story" {
     sample("{i}", texts[i], filed: "{i}", topic: if i == elsewhere { "Other" } else { "Crash" })
   })
 
-  expect traced(articles).all(it => it.borrowed.is_empty())
+  expect traced(articles).all(it => it.earlier_dates.is_empty())
 }

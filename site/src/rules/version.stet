@@ -4,7 +4,7 @@ import ./change { Change }
 import ./sentence { Sentence }
 
 // A sentence, with its story and the time when it was first reported.
-pub data Version { sentence: read Sentence, topic: Str, reported: Str }
+pub data Version { sentence: read Sentence, topic: Str, reported: Text }
 
 pub fn version_of(sentence: Sentence, article: Article) -> Version {
   Version { sentence, topic: article.topic, reported: article.first_reported(sentence) }
