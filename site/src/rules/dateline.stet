@@ -3,7 +3,7 @@
 import time
 import unicode
 import ./names { are_names, bare, has_small_letter, is_label, is_weekday }
-import ./prose { has_fact }
+import ./terms { has_fact }
 
 const most_place_words = 6
 const most_region_words = 4
@@ -13,9 +13,9 @@ const most_agency_words = 4
 // A date with no year could be in this one, which has every day that any has.
 const leap_year = 2000
 
-// The rest of a paragraph, if it starts with a dateline.
-pub fn text_after(paragraph: Str) -> Str? {
-  var words = List<Str>(), rest = unicode.split_prefix_where(paragraph, is_gap).1
+// The rest of a block of text, if it starts with a dateline.
+pub fn text_after(block: Str) -> Str? {
+  var words = List<Str>(), rest = unicode.split_prefix_where(block, is_gap).1
   for _ in 0..=most_place_words + most_region_words + most_date_words + most_agency_words {
     (word, after_word) = unicode.split_prefix_where(rest, c => not is_gap(c))
     (gap, after_gap) = unicode.split_prefix_where(after_word, is_gap)

@@ -1,6 +1,6 @@
 // Tells the names in small print from words that may be news.
 import unicode
-import ./prose { has_fact }
+import ./terms { has_fact }
 
 // A word in small letters, without the marks around it.
 pub fn bare(word: Str) -> Text {

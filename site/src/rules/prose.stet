@@ -1,14 +1,14 @@
 // Splits running text into paragraphs and sentences. A sentence that's cut in two can be hidden a
 // piece at a time, as "Jan. 12" is by "Jan. 3" and "Feb. 12". So when in doubt, this doesn't cut.
 import unicode
+import ./fact_box
 import ./sentence { Sentence }
-import ./terms { Term, ends_clause, has_digit, words_of }
+import ./terms { ends_clause, has_digit }
 import ./vocabulary
 
 const opening = ascii_set("\"'([")
 const closing = ascii_set("\"')]")
 const consonants = ascii_set("bcdfghjklmnpqrstvwxz")
-const most_entry_words = 5
 
 pub fn paragraphs(text: Str) -> List<List<Sentence>> {
   unwrapped(text).map(words => sentences(words).map(run => Sentence(run.join(" "))))
@@ -22,7 +22,8 @@ fn unwrapped(text: Str) -> List<List<Text>> {
     words = line.words().list()
     if open.last() is some(last) and words.first() is some(next) {
       leads_on = ends_clause(last) or last.has('?') or starts_small(next)
-      if ends_sentence(last, next) or (is_after_blank and not leads_on and not needs_label(line)) {
+      if ends_sentence(last, next)
+          or (is_after_blank and not leads_on and not fact_box.stays_with_heading(line)) {
         found.push(replace(edit open, []))
       }
     }
@@ -36,7 +37,7 @@ fn unwrapped(text: Str) -> List<List<Text>> {
 }
 
 // The words of each sentence in a paragraph.
-fn sentences(words: [Text]) -> List<List<Text>> {
+pub fn sentences(words: [Text]) -> List<List<Text>> {
   // No word is lost or moved, and a sentence only ends at a stop or with its paragraph. A question
   // is never parted from its answer.
   claim result.flat_map(run => run) == words
@@ -64,7 +65,7 @@ spec fn has_stop(word: Str) -> Bool {
 
 fn ends_sentence(word: Str, next: Str) -> Bool {
   if not ends_in_stop(word) or word.has('?') { return false }
-  if starts_small(next) or is_bare_answer(next) { return false }
+  if starts_small(next) or fact_box.stays_with_sentence(next) { return false }
   stem = without_opening(without_closing(word)).strip_suffix(".") else return true
 
   // Any short word may be an abbreviation when a figure follows, as in "para. 12".
@@ -84,41 +85,6 @@ fn without_closing(word: Str) -> Str {
 pub fn ends_in_stop(text: Str) -> Bool {
   bare = without_closing(text)
   bare.ends_with(".") or bare.ends_with("!")
-}
-
-pub fn has_fact(text: Str) -> Bool {
-  words_of(text).any(word => word.terms.any(term => term.is_fact()))
-}
-
-// A sentence such as "No." or "Twelve." means nothing without the one before it.
-fn is_bare_answer(word: Str) -> Bool { ends_in_stop(word) and has_fact(word) }
-
-// Nor does a line such as "12 people" or "At least 12" without its label in a fact box.
-fn needs_label(line: Str) -> Bool {
-  has_fact(if ends_in_stop(line.trim()) { line.trim().cut(' ').0 } else { line })
-    or starts_with_entry(line)
-}
-
-// Whether a text starts with a fact box's entry, such as "At least 12.", and not with a full
-// sentence. An entry has a figure or a negation, a few other words at most, and no verb.
-pub fn starts_with_entry(text: Str) -> Bool {
-  first = sentences(text.words().map(word => "{word}")).first() else return false
-  terms = words_of(first.join(" ")).flat_map(word => word.terms)
-  terms.any(term => term.is_fact())
-    and terms.count(term => term.kind == :word) <= most_entry_words
-    and not has_verb(terms)
-}
-
-// A past tense needs a subject before it, so "12 injured" and "an estimated 12" have none.
-fn has_verb(terms: [Term]) -> Bool {
-  var has_subject = false
-  for term in terms {
-    if vocabulary.is_auxiliary(term.text) { return true }
-    if has_subject and vocabulary.is_past_tense(term.text) { return true }
-    has_subject = term.kind == :word and term.text is not "a" | "an"
-  }
-
-  false
 }
 
 fn is_abbreviation(stem: Str) -> Bool {

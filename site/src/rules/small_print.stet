@@ -2,7 +2,8 @@
 import unicode
 import ./credits { is_byline, is_credit }
 import ./dateline
-import ./prose { starts_small, starts_with_entry }
+import ./fact_box
+import ./prose { starts_small }
 import ./terms { ends_statement }
 
 pub type Kind = news | dateline | byline | advertisement | credit
@@ -53,14 +54,14 @@ fn before_credits(text: Str) -> List<Piece> {
   claim joined(result) == text.bytes
   claim leads_come_first(result)
 
-  all = paragraphs(text)
+  all = blocks(text)
   var found = List<Piece>(), is_first = true
-  for i, paragraph in all {
+  for i, block in all {
     invariant joined(found) == all[..i].flat_map(it => it.bytes)
 
-    var rest = paragraph
+    var rest = block
     while not rest.is_empty() {
-      invariant joined(found) + rest.bytes == all[..i].flat_map(it => it.bytes) + paragraph.bytes
+      invariant joined(found) + rest.bytes == all[..i].flat_map(it => it.bytes) + block.bytes
       invariant leads_come_first(found) and is_first == found.all(it => not it.has_news())
 
       piece = first_piece(rest, is_first, all[i + 1..])
@@ -86,49 +87,50 @@ pub fn news_in(all: [Piece]) -> Text {
   news
 }
 
-// `is_first` says that there's no news above the paragraph, and `below` has the paragraphs after
-// it.
-fn first_piece(paragraph: Str, is_first: Bool, below: [Str]) -> Piece {
-  claim result.text.size <= paragraph.size
-    and result.text.bytes == paragraph.bytes[..result.text.size]
+// `is_first` says that there's no news above the block, and `below` has the blocks after it.
+fn first_piece(block: Str, is_first: Bool, below: [Str]) -> Piece {
+  claim result.text.size <= block.size and result.text.bytes == block.bytes[..result.text.size]
   claim if result.kind is :dateline | :byline { is_first }
 
-  for text in [paragraph, heading(paragraph)] {
+  for text in [block, first_line(block)] {
     if is_advertisement(text) { return Piece { kind: :advertisement, text } }
     if is_first and is_byline(text) { return Piece { kind: :byline, text } }
   }
 
-  if is_first and dateline.text_after(paragraph) is some(rest) and not entry_follows(rest, below) {
-    return Piece { kind: :dateline, text: paragraph[..paragraph.size - rest.size] }
+  if is_first and dateline.text_after(block) is some(rest) {
+    is_label = next_line(rest, below) is some(line) and fact_box.stays_with_capitals(line)
+    if not is_label {
+      return Piece { kind: :dateline, text: block[..block.size - rest.size] }
+    }
   }
 
-  Piece { kind: :news, text: paragraph }
+  Piece { kind: :news, text: block }
 }
 
-// What looks like a dateline may be the label in a fact box, as in "SMITH (Lab) - 12,345 votes".
-fn entry_follows(rest: Str, below: [Str]) -> Bool {
-  if not rest.is_empty() { return starts_with_entry(heading(rest)) }
-  next = below.first_where(it => not it.is_blank() and not is_advertisement(it)) else return false
-  starts_with_entry(heading(next))
+// The line that starts the `rest` of a block, or else the news `below` it.
+fn next_line(rest: Str, below: [Str]) -> Str? {
+  if not rest.is_empty() { return first_line(rest) }
+  first_line(try below.first_where(it => not it.is_blank() and not is_advertisement(it)))
 }
 
 fn is_advertisement(text: Str) -> Bool { unicode.trim(text).equals_no_case_ascii("advertisement") }
 
-// The first line of a paragraph, unless that's wrapped and runs on to the next.
-fn heading(paragraph: Str) -> Str {
-  (line, some(rest)) = paragraph.cut('\n') else return paragraph
+// A line that's wrapped, and runs on to the next, is taken with all the rest of its block.
+fn first_line(block: Str) -> Str {
+  (line, some(rest)) = block.cut('\n') else return block
   runs_on = starts_small(unicode.trim(rest)) and not is_advertisement(rest.cut('\n').0)
-  if runs_on { paragraph } else { paragraph[..line.size + 1] }
+  if runs_on { block } else { block[..line.size + 1] }
 }
 
-// Each paragraph, and each blank line. These can't be those of prose.stet, which would join a
-// byline to a figure below it, or an advertisement to the question above it.
-fn paragraphs(text: Str) -> List<Str> {
-  claim result.flat_map(paragraph => paragraph.bytes) == text.bytes
+// A block is a blank line, or the lines up to one or up to the end of a statement. Small print
+// can't go by the paragraphs of prose.stet, which would join a byline to a figure below it, or an
+// advertisement to the question above it.
+fn blocks(text: Str) -> List<Str> {
+  claim result.flat_map(block => block.bytes) == text.bytes
 
   var found = List<Str>(), start = 0, end = 0
   for line in text.split_inclusive('\n') {
-    invariant found.flat_map(paragraph => paragraph.bytes) == text.bytes[..start]
+    invariant found.flat_map(block => block.bytes) == text.bytes[..start]
 
     if line.is_blank() and start < end {
       found.push(text[start..end])
@@ -136,7 +138,7 @@ fn paragraphs(text: Str) -> List<Str> {
     }
 
     end += line.size
-    if ends_paragraph(line) {
+    if ends_block(line) {
       found.push(text[start..end])
       start = end
     }
@@ -146,7 +148,7 @@ fn paragraphs(text: Str) -> List<Str> {
   found
 }
 
-fn ends_paragraph(line: Str) -> Bool {
+fn ends_block(line: Str) -> Bool {
   (_, last) = unicode.split_suffix_where(unicode.trim(line), c => not c.is_space())
   line.is_blank() or (ends_statement(last) and not last.ends_with(";"))
 }

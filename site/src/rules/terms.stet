@@ -28,6 +28,11 @@ pub fn words_of(text: Str) -> List<Word> {
   words
 }
 
+// Whether a text has a figure or a negation.
+pub fn has_fact(text: Str) -> Bool {
+  words_of(text).any(word => word.terms.any(term => term.is_fact()))
+}
+
 // The last term so far in a sentence, and whether there has been a pause since.
 type Context { last: Term? = none, has_paused: Bool = false }
 
