@@ -1,5 +1,7 @@
 // The two collections of articles, and which of them this tab shows.
+import json { Json }
 import router
+import storage
 import ./clippings
 import ./news/edition
 import ./rules/clipping
@@ -48,4 +50,26 @@ fn remember(collection: Collection) {
 
   // If this can't be saved, the choice still holds until she reloads.
   _ = Storage.set(:local, storage_key, collection.name)
+}
+
+// Something that each collection saves in a slot of its own. The caller makes the slots, since Stet
+// only guards a saved key against change if it's written out there.
+pub helper per_collection<T: Json + Copy + Owned>(
+  port_averil_slot: storage.slot<T>,
+  mine_slot: storage.slot<T>,
+) {
+  // That of the collection that's shown.
+  pub live value = if @is_mine { mine_slot.value } else { port_averil_slot.value }
+
+  pub fn change(collection: Collection, make_change: pure fn(edit T)) {
+    if collection == :mine {
+      mine_slot.change(make_change)
+    } else {
+      port_averil_slot.change(make_change)
+    }
+  }
+
+  pub fn set(collection: Collection, value: T) {
+    if collection == :mine { mine_slot.set(value) } else { port_averil_slot.set(value) }
+  }
 }

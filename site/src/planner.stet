@@ -1,27 +1,24 @@
 // The reading list that's under way in this tab, for each collection.
 import storage
-import ./collections { Collection }
+import ./collections { Collection, per_collection }
 import ./reader
 import ./rules/plan
 import ./rules/ranking { Entry }
 import ./rules/sitting { Minutes, Sitting }
 
-live day_sitting = storage.slot("sitting", Sitting {}, area: :session)
-live own_sitting = storage.slot("own-sitting", Sitting {}, area: :session)
+live port_averil_sitting = storage.slot("sitting", Sitting {}, area: :session)
+live mine_sitting = storage.slot("own-sitting", Sitting {}, area: :session)
+live sittings = per_collection(@port_averil_sitting, @mine_sitting)
 
-pub live sitting = if collections.is_mine { @own_sitting.value } else { @day_sitting.value }
+pub live sitting = @sittings.value
 pub live finished = @sitting.finished(reader.read)
 pub live remaining = @sitting.remaining(reader.found, reader.read)
 
-fn change_sitting(change: pure fn(edit Sitting)) {
-  if collections.is_mine { @own_sitting.change(change) } else { @day_sitting.change(change) }
-}
+fn change_sitting(change: pure fn(edit Sitting)) { @sittings.change(collections.chosen, change) }
 
 pub fn start(minutes: Minutes) { change_sitting(it => it = Sitting { minutes }) }
 
-pub fn start_over(collection: Collection) {
-  if collection == :mine { @own_sitting.set(Sitting {}) } else { @day_sitting.set(Sitting {}) }
-}
+pub fn start_over(collection: Collection) { @sittings.set(collection, Sitting {}) }
 
 pub fn set_minutes(minutes: Minutes) { change_sitting(it => it.minutes = minutes) }
 

@@ -2,7 +2,7 @@
 import storage
 import widgets/toasts
 import ./clippings
-import ./collections { Collection }
+import ./collections { Collection, per_collection }
 import ./rules/article { Article }
 import ./rules/clipping
 import ./rules/details { is_same_story }
@@ -10,38 +10,35 @@ import ./rules/history { History }
 import ./rules/ranking
 import ./rules/search { Search }
 
-live day_history = storage.slot("history", History {})
-live own_history = storage.slot("own-history", History {})
-live day_search = storage.slot("search", Search {}, area: :session)
-live own_search = storage.slot("own-search", Search {}, area: :session)
+live port_averil_history = storage.slot("history", History {})
+live mine_history = storage.slot("own-history", History {})
+live histories = per_collection(@port_averil_history, @mine_history)
 
-live history = if collections.is_mine { @own_history.value } else { @day_history.value }
+live port_averil_search = storage.slot("search", Search {}, area: :session)
+live mine_search = storage.slot("own-search", Search {}, area: :session)
+live searches = per_collection(@port_averil_search, @mine_search)
 
 pub live articles = collections.articles
-pub live read = @history.articles(@articles)
-pub live search = if collections.is_mine { @own_search.value } else { @day_search.value }
+pub live read = @histories.value.articles(@articles)
+pub live search = @searches.value
 pub live found = @articles.filter(article => @search.matches(article))
 pub live ranked = ranking.rank(@found, @read)
 
-live own_stories = clipping.stories(clippings.all)
+live mine_stories = clipping.stories(clippings.all)
 
 // A search for one of her stories follows its spelling, and goes with its last article.
 task follow_story {
-  restart on @own_stories
+  restart on @mine_stories
 
-  topic = @own_search.value.topic else return
-  story = @own_stories.first_where(it => is_same_story(it, topic)).map(it => copy it)
-  if story != topic { @own_search.change(it => it.topic = copy story) }
+  topic = @mine_search.value.topic else return
+  story = @mine_stories.first_where(it => is_same_story(it, topic)).map(it => copy it)
+  if story != topic { @mine_search.change(it => it.topic = copy story) }
 }
 
-fn change_history(collection: Collection, change: pure fn(edit History)) {
-  if collection == :mine { @own_history.change(change) } else { @day_history.change(change) }
-}
-
-pub fn has_read_own(text_id: Str) -> Bool { @own_history.value.ids.has(text_id) }
+pub fn has_read_mine(text_id: Str) -> Bool { @mine_history.value.ids.has(text_id) }
 
 pub fn mark_read(article: Article) {
-  change_history(collections.holding(article.id), it => it.mark_read(article.text_id))
+  @histories.change(collections.holding(article.id), it => it.mark_read(article.text_id))
 }
 
 // Marks an article as read, says how the list shrank, and offers to take it back.
@@ -59,17 +56,15 @@ pub action mark_read_with_undo(article: Article) {
 }
 
 pub fn mark_unread(article: Article) {
-  change_history(collections.holding(article.id), it => it.mark_unread(article.text_id))
+  @histories.change(collections.holding(article.id), it => it.mark_unread(article.text_id))
 }
 
 pub fn start_over(collection: Collection) {
   mark_read_with_undo.stop()
-  if collection == :mine { @own_history.set(History {}) } else { @day_history.set(History {}) }
+  @histories.set(collection, History {})
 }
 
-fn change_search(change: pure fn(edit Search)) {
-  if collections.is_mine { @own_search.change(change) } else { @day_search.change(change) }
-}
+fn change_search(change: pure fn(edit Search)) { @searches.change(collections.chosen, change) }
 
 pub fn search_for(words: Str) { change_search(it => it.words = words) }
 

@@ -75,7 +75,7 @@ fn save_if_sure(id: Str, change: Edit) -> Bool fails Refusal {
     if not await go_on("Replace what the other tab saved?", detail, "Replace it") { return false }
   }
 
-  if after.text_id != before.text_id and reader.has_read_own(before.text_id) {
+  if after.text_id != before.text_id and reader.has_read_mine(before.text_id) {
     detail = "You’ve changed its text, so it will go back in the list until you mark it as read."
     if not await go_on("Make this article unread?", detail, "Save as unread") { return false }
   }
