@@ -35,8 +35,8 @@ test "each piece of shared copy is one whole sentence, in every article that use
 // Headlines aren't matched, so a figure that was only in one could be hidden with its article.
 test "every number in a headline is in its article too" {
   for article in load() {
-    for figure in Sentence(article.headline).figures {
-      expect article.body.sentences.any(sentence => sentence.figures.has(figure))
+    for figure in Sentence(article.headline).figure_terms {
+      expect article.body.sentences.any(sentence => sentence.figure_terms.has(figure))
     }
   }
 }

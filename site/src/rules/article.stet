@@ -2,7 +2,7 @@ import time
 import unicode
 import ./prose
 import ./sentence { Sentence }
-import ./small_print { Kind, Piece, news_in }
+import ./small_print { Piece, PieceKind, news_in }
 
 pub data Article {
   key id: Text,
@@ -13,7 +13,7 @@ pub data Article {
   filed: Text,  // Such as "06:05", or "2027-01-05 06:05" for her own, so that it sorts as text.
   headline: Text,
   body: Body,
-  // For each sentence that another article had first, the time that dating.stet gives it.
+  // The time that dating.stet gives each sentence that was first reported before this was filed.
   earlier_dates: Map<Text, Text> = Map(),
 }
 
@@ -49,7 +49,7 @@ pub data Paragraph { key start: Int, end: Int }
 
 // It stands before word number `word` of the sentence at `position`, or else at the very end, where
 // the next sentence would be. It can be inside a sentence, as between a question and its answer.
-pub data SmallPrint { kind: Kind, text: Text, position: Int, word: Int }
+pub data SmallPrint { kind: PieceKind, text: Text, position: Int, word: Int }
 
 pub fn Body.new(text: Str) -> Body {
   // The sentences are just those that the text would have with its small print cut out.

@@ -79,20 +79,20 @@ pub fn between(seen: Sentence, sentence: Sentence, is_earlier: Bool = false) -> 
   }
 }
 
+// Whether two sentences are about the same thing, and differ in just the way that `how` says.
+pub fn differ_in(a: Sentence, b: Sentence, how: Change) -> Bool {
+  are_close(a, b) and between(a, b) == how
+}
+
 fn is_reversed(seen: Sentence, sentence: Sentence, scope: Scope) -> Bool {
   negation_count(seen, scope, sentence) != negation_count(sentence, scope, seen)
 }
 
 // A negation in an extra clause at the end is about something that `other` doesn't say.
 fn negation_count(sentence: Sentence, scope: Scope, other: Sentence) -> Int {
-  if sentence.denials.is_empty() { return 0 }
+  if sentence.placed_negations.is_empty() { return 0 }
   end = phrases.start_of_extras(sentence.phrases, other.plain_words, other.tolls)
-  sentence.denials.count(it => it.position < end and scope.covers(it.counted))
-}
-
-// Whether two sentences are about the same thing, and differ in just the way that `how` says.
-pub fn differ_in(a: Sentence, b: Sentence, how: Change) -> Bool {
-  are_close(a, b) and between(a, b) == how
+  sentence.placed_negations.count(it => it.position < end and scope.covers(it.counted))
 }
 
 fn has_changed_figure(seen: Sentence, sentence: Sentence, scope: Scope) -> Bool {
@@ -112,11 +112,11 @@ fn has_changed_number(before: [Number], after: [Number]) -> Bool {
     and after.any(number => not number.is_among(before))
 }
 
-pub data Piece { text: Text, differs: Bool }
+pub data ComparedWord { text: Text, differs: Bool }
 
 // The words of a sentence, with those that the other sentence lacks picked out.
-pub fn pieces(sentence: Sentence, other: Sentence) -> List<Piece> {
-  sentence.words.map(word => Piece {
+pub fn compared_words(sentence: Sentence, other: Sentence) -> List<ComparedWord> {
+  sentence.words.map(word => ComparedWord {
     text: word.written,
     differs: word.terms.any(term => not other.terms.has(term)),
   })

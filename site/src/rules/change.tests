@@ -1,8 +1,9 @@
 test "the changed words are picked out, and house style isn't" {
   before = Sentence("The bridge is closed for 14 days, police said.")
   after = Sentence("Police say the bridge isn’t shut for 23 days.")
-  expect pieces(after, before).filter(it => it.differs).map(it => it.text) == ["isn’t", "23"]
-  expect pieces(before, after).filter(it => it.differs).map(it => it.text) == ["14"]
+  expect compared_words(after, before).filter(it => it.differs).map(it => it.text)
+    == ["isn’t", "23"]
+  expect compared_words(before, after).filter(it => it.differs).map(it => it.text) == ["14"]
 }
 
 test "swapping two figures is a change of figure" {
@@ -92,7 +93,7 @@ test "a statement is reversed just when it's negated itself, whatever is added a
   (before, after) = (seen.of(statement), next.of(statement))
   expect between(before, after)
     == if seen.is_negated == next.is_negated { Change.wording } else { Change.negation }
-  if after.negations != before.negations { expect not after.repeats(before) }
+  if after.negation_terms != before.negation_terms { expect not after.repeats(before) }
 }
 
 test "a negation in a last clause that both sentences have is a reversal" {

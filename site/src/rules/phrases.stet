@@ -107,14 +107,14 @@ pub fn counted_at(all: [Phrase], position: Int) -> Counted {
 }
 
 // Where a negation stands in its sentence, and what it counts.
-pub data Denial { position: Int, counted: Counted }
+pub data PlacedNegation { position: Int, counted: Counted }
 
 // `all` have to be the phrases of `terms`.
-pub fn denials_in(terms: [Term], all: [Phrase]) -> List<Denial> {
-  var found = List<Denial>()
+pub fn negations_in(terms: [Term], all: [Phrase]) -> List<PlacedNegation> {
+  var found = List<PlacedNegation>()
   for position, term in terms {
     if term.kind == :negation {
-      found.push(Denial { position, counted: counted_at(all, position) })
+      found.push(PlacedNegation { position, counted: counted_at(all, position) })
     }
   }
 

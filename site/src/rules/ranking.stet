@@ -92,7 +92,8 @@ pub fn is_read(article: Article, read: [Article]) -> Bool {
 spec fn has_known_facts(sentence: Sentence, topic: Str, read: [Article]) -> Bool {
   any article in read {
     article.topic == topic and any other in article.body.sentences {
-      other.figures == sentence.figures and other.negations == sentence.negations
+      other.figure_terms == sentence.figure_terms
+        and other.negation_terms == sentence.negation_terms
     }
   }
 }

@@ -1,9 +1,9 @@
 // A sentence, and the rule for when one repeats another.
 import ./clauses
 import ./number { Number, numbers_in }
-import ./phrases { Denial, Phrase }
+import ./phrases { Phrase, PlacedNegation }
 import ./sketch { Sketch }
-import ./terms { Kind, Term, Word, words_of }
+import ./terms { Term, TermKind, Word, words_of }
 import ./toll { Toll }
 
 pub type Sentence {
@@ -11,19 +11,24 @@ pub type Sentence {
   pub readonly words: List<Word>,
   pub readonly terms: List<Term>,
   // The rest is worked out once, since each sentence is compared with hundreds of others.
-  pub readonly figures: List<Term>,
-  pub readonly numbers: List<Number>,
-  pub readonly negations: List<Term>,
   pub readonly plain_words: Set<Text>,
   pub readonly sketch: Sketch,  // Of the plain words.
-  pub readonly phrases: List<Phrase>,
-  pub readonly denials: List<Denial>,
-  pub readonly tolls: List<Toll>,
+
+  // These tell a repeat, which has just the same figures and negations, term for term.
+  pub readonly figure_terms: List<Term>,
+  pub readonly negation_terms: List<Term>,
   wordings: List<List<Term>>,
   shortenings: List<List<Term>>,
+
+  // These tell what has changed, so they have where each one stands and what it counts. "Two
+  // hundred" is two figure terms, and one number.
+  pub readonly numbers: List<Number>,
+  pub readonly placed_negations: List<PlacedNegation>,
+  pub readonly phrases: List<Phrase>,
+  pub readonly tolls: List<Toll>,  // Those that it names.
 }
-  claim @figures == of_kind(@terms, :figure)
-  claim @negations == of_kind(@terms, :negation)
+  claim @figure_terms == of_kind(@terms, :figure)
+  claim @negation_terms == of_kind(@terms, :negation)
   claim not @wordings.is_empty()
   claim every wording in @wordings { clauses.is_in_order(wording, @terms) }
   claim every wording in @wordings { is_permutation(wording, @terms) }
@@ -41,20 +46,20 @@ pub fn Sentence.new(text: Str) -> Sentence {
     text,
     words,
     terms: all_terms,
-    figures: of_kind(all_terms, :figure),
-    numbers: numbers_in(all_terms, all_phrases),
-    negations: of_kind(all_terms, :negation),
     plain_words,
     sketch: Sketch(plain_words),
-    phrases: all_phrases,
-    denials: phrases.denials_in(all_terms, all_phrases),
-    tolls: toll.named_in(all_terms),
+    figure_terms: of_kind(all_terms, :figure),
+    negation_terms: of_kind(all_terms, :negation),
     wordings: clauses.wordings(parts),
     shortenings: clauses.shortenings(parts),
+    numbers: numbers_in(all_terms, all_phrases),
+    placed_negations: phrases.negations_in(all_terms, all_phrases),
+    phrases: all_phrases,
+    tolls: toll.named_in(all_terms),
   }
 }
 
-fn of_kind(all_terms: [Term], kind: Kind) -> List<Term> {
+fn of_kind(all_terms: [Term], kind: TermKind) -> List<Term> {
   all_terms.filter(term => term.kind == kind)
 }
 
@@ -98,8 +103,8 @@ pub fn Sentence.repeats(self, seen: Sentence) -> Bool {
   claim if self == seen { result }
 
   @sketch.surely_missing_from(seen.sketch) == 0
-    and @figures == seen.figures
-    and @negations == seen.negations
+    and @figure_terms == seen.figure_terms
+    and @negation_terms == seen.negation_terms
     and @terms.all(term => seen.terms.has(term))
     and @wordings.any(wording => seen.wordings.has(wording) or seen.shortenings.has(wording))
 }

@@ -6,10 +6,10 @@ import ./fact_box
 import ./prose { starts_small }
 import ./terms { ends_statement }
 
-pub type Kind = news | dateline | byline | advertisement | credit
+pub type PieceKind = news | dateline | byline | advertisement | credit
 
 // A stretch of the text, with the spaces and the line break after it.
-pub type Piece { pub readonly kind: Kind, pub readonly text: Str }
+pub type Piece { pub readonly kind: PieceKind, pub readonly text: Str }
   claim if @kind == :byline { is_byline(@text) }
   claim if @kind == :advertisement { is_advertisement(@text) }
   claim if @kind == :credit { is_credit(@text) }

@@ -3,8 +3,10 @@ import unicode
 import ./house_style
 import ./vocabulary
 
-pub type Kind = word | figure | negation | hedge
-pub data Term { text: Text, kind: Kind }
+// A hedge, such as "may" or "?", makes a statement uncertain. A mark, such as a pause after "No" or
+// the capitals of a unit, isn't a word but mustn't be lost or cut.
+pub type TermKind = word | figure | negation | hedge | mark
+pub data Term { text: Text, kind: TermKind }
 pub data Word { written: Text, terms: List<Term> }
 
 pub fn Term.is_fact(self) -> Bool { @kind is :figure | :negation }
@@ -43,7 +45,7 @@ fn Context.read(edit self, written: Str) -> List<Term> {
     opened = piece.trim_start_chars(opening)
     bare = opened.trim_end_chars(closing)
     (front, back) = (piece[..piece.size - opened.size], opened[bare.size..])
-    is_after_figure = @last?.kind == Kind.figure
+    is_after_figure = @last?.kind == TermKind.figure
     may_be_unit = is_after_figure and not @has_paused
     is_after_not = @last?.text == "not"
     own = spelled_out(unicode.lower(bare))
@@ -55,7 +57,7 @@ fn Context.read(edit self, written: Str) -> List<Term> {
     if has_pause(front) or (@last?.text == "no" and has_digit(bare)) { @pause(edit terms) }
 
     // "Two hundred, fifty" is two figures, and "two hundred fifty" is one.
-    if is_after_figure and @has_paused and own.first()?.kind == Kind.figure {
+    if is_after_figure and @has_paused and own.first()?.kind == TermKind.figure {
       @add(edit terms, mark(","))
     }
 
@@ -73,7 +75,7 @@ fn Context.read(edit self, written: Str) -> List<Term> {
     if bare.is_empty() or has_pause(back) { @pause(edit terms) }
   }
 
-  if written.has('?') { @add(edit terms, mark("?")) }
+  if written.has('?') { @add(edit terms, Term { text: "?", kind: :hedge }) }
   terms
 }
 
@@ -86,12 +88,11 @@ fn Context.add(edit self, edit terms: List<Term>, term: Term) {
 // A pause is all that tells "No, ferries are running" from "No ferries are running". The same goes
 // for "Not that, ferries are running", and "that" is only ever a term after "not".
 fn Context.pause(edit self, edit terms: List<Term>) {
-  if @last?.kind == Kind.negation or @last?.text == "that" { @add(edit terms, mark(",")) }
+  if @last?.kind == TermKind.negation or @last?.text == "that" { @add(edit terms, mark(",")) }
   @has_paused = true
 }
 
-// Something that isn't a word, but mustn't be lost or cut.
-fn mark(text: Str) -> Term { Term { text, kind: :hedge } }
+fn mark(text: Str) -> Term { Term { text, kind: :mark } }
 
 fn has_pause(marks: Str) -> Bool { marks.bytes.any(mark => mark is not '"' | '\'') }
 

@@ -4,7 +4,7 @@ fn terms_of(written: Str) -> List<Term> {
 }
 
 fn texts(written: Str) -> List<Text> { terms_of(written).map(term => term.text) }
-fn kinds(written: Str) -> List<Kind> { terms_of(written).map(term => term.kind) }
+fn kinds(written: Str) -> List<TermKind> { terms_of(written).map(term => term.kind) }
 
 test "case, punctuation and house style make no difference" {
   expect texts("“Bridge,”") == ["bridge"]
@@ -100,18 +100,24 @@ test "a negation is found inside a contraction or beside a dash" {
 
 test "the words that the rules treat with care are known for what they are" {
   (words, kind) = each(
-    ("no not never none nobody nothing nowhere neither nor without", Kind.negation),
-    ("deny denies denied", Kind.negation),
-    ("hundred thousand million billion trillion hundreds thousands millions billions", Kind.figure),
-    ("dozen dozens half quarter twice double triple", Kind.figure),
-    ("first second third fourth fifth sixth seventh eighth ninth tenth", Kind.figure),
-    ("if unless may might could perhaps possibly allegedly reportedly", Kind.hedge),
-    ("claim claims claimed", Kind.hedge),
+    ("no not never none nobody nothing nowhere neither nor without", TermKind.negation),
+    ("deny denies denied", TermKind.negation),
+    (
+      "hundred thousand million billion trillion hundreds thousands millions billions",
+      TermKind.figure,
+    ),
+    ("dozen dozens half quarter twice double triple", TermKind.figure),
+    ("first second third fourth fifth sixth seventh eighth ninth tenth", TermKind.figure),
+    ("if unless may might could perhaps possibly allegedly reportedly", TermKind.hedge),
+    ("claim claims claimed", TermKind.hedge),
   )
   for word in words.words() { expect terms_of(word) == [Term { text: word, kind }] }
 }
 
-test "a question mark is a hedge" { expect kinds("safe?") == [:word, :hedge] }
+test "a question mark is a hedge, and a pause or a unit's capitals are only marks" {
+  expect kinds("safe?") == [:word, :hedge]
+  expect kinds("No,") == [:negation, :mark] and kinds("5mW") == [:figure, :mark]
+}
 
 test "a clause ends at a pause" {
   expect ["Tuesday,", "safe,”", "said:", "—"].all(word => ends_clause(word))
@@ -153,7 +159,8 @@ test "a sentence's terms are those of its words, whatever is around and between 
   parts: List<(Token, Marks, Gap)>,
 ) {
   text = parts.map(((token, marks, gap)) => "{marks.before}{token.written}{marks.after}{gap.text}")
-  found = words_of(text.join("")).flat_map(word => word.terms).filter(term => term.kind != :hedge)
+  all = words_of(text.join("")).flat_map(word => word.terms)
+  found = all.filter(term => term.kind is not :hedge | :mark)
   expected = parts.map(part => part.0.read_as).filter(read => not read.is_empty())
   expect found.map(term => term.text).join(" ") == expected.join(" ")
 }

@@ -142,8 +142,8 @@ pub view UpdateNote(update: Update) {
 view Compared(sentence: Sentence, other: Sentence, run: Run? = none) {
   shown = run else Run { start: 0, end: sentence.words.size }
 
-  for i, piece in change.pieces(sentence, other)[shown.start..shown.end] key i {
+  for i, word in change.compared_words(sentence, other)[shown.start..shown.end] key i {
     if i > 0 { " " }
-    if piece.differs { <strong>{piece.text}</strong> } else { {piece.text} }
+    if word.differs { <strong>{word.text}</strong> } else { {word.text} }
   }
 }

@@ -23,7 +23,7 @@
   text-decoration: none;
 }
 
-.dateline {
+.disclaimer {
   font-size: 0.8rem;
   color: var(--muted-foreground);
 }

@@ -44,7 +44,7 @@ view Switcher() {
       }
     </div>
     if not collections.is_mine {
-      <p class="dateline">"Port Averil · Tuesday · every word made up"</p>
+      <p class="disclaimer">"Port Averil · Tuesday · every word made up"</p>
     } else if router.segments() != ["add"] {
       <a class="button small add" href="/add"><Icon name={icons.plus}/>"Add an article"</a>
     }
