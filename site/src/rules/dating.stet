@@ -22,15 +22,19 @@ pub fn traced(articles: [Article]) -> List<Article> {
     (topic, first_reports(articles.filter(it => it.topic == topic)))
   })
 
-  articles.map(article => {
-    var earlier_dates = Map<Text, Text>()
-    for sentence in article.body.sentences {
-      reported = stories[article.topic][sentence.text]
-      if reported < article.filed { earlier_dates[sentence.text] = reported }
-    }
+  articles.map(it => Article { ..it, earlier_dates: earlier_dates(it, stories[it.topic]) })
+}
 
-    Article { ..article, earlier_dates }
-  })
+fn earlier_dates(article: Article, dates: Map<Text, Text>) -> Map<Text, Text> {
+  claim every _, reported in result { reported < article.filed }
+
+  var found = Map<Text, Text>()
+  for sentence in article.body.sentences {
+    reported = dates[sentence.text]
+    if reported < article.filed { found[sentence.text] = reported }
+  }
+
+  found
 }
 
 // The date of each of a story's sentences, by its text.
